@@ -1,0 +1,103 @@
+// The league's own rules: which cards lead to which bans.
+import json { Json }
+
+pub type Competition = league | cup
+
+// One competition, or the two together.
+pub type Scope = league | cup | both
+
+pub table covers(scope: Scope, competition: Competition) -> Bool {
+  :both   | _       => true
+  :league | :league => true
+  :cup    | :cup    => true
+  _       | _       => false
+}
+
+pub type Positive = Int where it >= 1
+
+// A ban's length. One that `crosses` applies in both competitions, and either can serve it.
+pub data Penalty { games: Positive, crosses: Bool }
+
+// Where a penalty applies, if its card was shown in this competition.
+pub fn Penalty.scope(self, competition: Competition) -> Scope {
+  claim covers(result, competition)
+  claim (result is :both) == @crosses
+
+  if @crosses { return :both }
+  match competition {
+    :league => :league
+    :cup => :cup
+  }
+}
+
+// A ban for reaching `at` warnings, and again for each `then_every` more.
+pub data Threshold { counted_in: Scope, at: Positive, then_every: Positive?, ban: Penalty }
+
+pub data Rules {
+  warnings: List<Threshold>,
+  two_yellows: Penalty,
+  red_cards: Map<Text, Penalty>,  // by offence
+  abandoned_games_serve: Bool,
+  walkovers_serve: Bool,
+}
+
+pub Rules is Json
+
+// How many warnings a player has accumulated.
+pub data Warnings { league: Int = 0, cup: Int = 0 }
+
+pub fn Warnings.plus_one(self, competition: Competition) -> Warnings {
+  match competition {
+    :league => Warnings { ..self, league: @league + 1 }
+    :cup => Warnings { ..self, cup: @cup + 1 }
+  }
+}
+
+pub fn Warnings.count(self, scope: Scope) -> Int {
+  match scope {
+    :league => @league
+    :cup => @cup
+    :both => @league + @cup
+  }
+}
+
+fn Threshold.is_reached_at(self, count: Int) -> Bool {
+  count == @at or (@then_every is some(step) and count > @at and (count - @at) % step == 0)
+}
+
+// Of two penalties, the longer is the graver, and then the one that crosses competitions.
+fn Penalty.gravity(self) -> (Int, Bool) { (@games, @crosses) }
+
+// Returns the gravest threshold that a warning in this competition reaches. `warnings` includes it.
+pub fn Rules.threshold_reached(self, warnings: Warnings, competition: Competition) -> Threshold? {
+  @warnings
+    .filter(threshold => {
+      covers(threshold.counted_in, competition)
+        and threshold.is_reached_at(warnings.count(threshold.counted_in))
+    })
+    .max_by(threshold => threshold.ban.gravity())
+}
+
+pub data Dismissal { offence: Text, penalty: Penalty }
+
+// What one player's cards in one game come to.
+pub data Booking { is_warned: Bool = false, dismissal: Dismissal? = none }
+
+pub data UnknownOffence { offence: Text }
+
+// Judges the cards that stand against a player in one game. Two yellows are a dismissal, and don't
+// accumulate as warnings. A player is sent off only once, so only the gravest dismissal counts.
+pub fn Rules.judge(self, yellows: Size, red_offences: [Text]) -> Booking {
+  var dismissal: Dismissal? = if yellows >= 2 { @for_two_yellows() } else { none }
+  for offence in red_offences {
+    penalty = @red_cards.get(offence) else fail UnknownOffence { offence }
+    if dismissal is some(earlier) and earlier.penalty.gravity() >= penalty.gravity() { continue }
+    dismissal = Dismissal { offence, penalty }
+  }
+
+  Booking { is_warned: yellows == 1, dismissal }
+}
+
+fn Rules.for_two_yellows(self) -> Dismissal {
+  Dismissal { offence: "two yellow cards", penalty: @two_yellows }
+}
