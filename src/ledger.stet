@@ -1,5 +1,6 @@
 // One player's bans, and the games that served them, when everything about each game is known.
-import ./rules { Booking, Competition, Penalty, Rules, Scope, Warnings, covers }
+import ./rules { Booking, Competition, Penalty, Rules, Scope, Warnings, covers, only }
+import ./tally { Tally, owed, tally_after }
 
 // What happened to one player in one game.
 pub data Event {
@@ -23,7 +24,7 @@ pub fn Ban.bars(self, competition: Competition) -> Bool {
 pub type Ledger {
   pub readonly events: List<Event> = [],
   pub readonly bans: List<Ban> = [],  // oldest first
-  warnings: Warnings = Warnings {},
+  pub readonly warnings: Warnings = Warnings {},
 }
   // A game counts toward a ban only if it came after the card, it qualifies, the ban covers its
   // competition, and the player stayed out.
@@ -48,15 +49,33 @@ pub type Ledger {
     }
   }
 
-pub fn Ledger.new() -> Ledger { Ledger {} }
+pub fn replay(rules: Rules, events: [Event]) -> Ledger {
+  claim result.events == events
+  claim if tally_after(rules, events) is some(tally) { tally.summarizes(result) }
+
+  var ledger = Ledger {}
+  for at, event in events {
+    invariant ledger.events == events[..at]
+    invariant if tally_after(rules, events[..at]) is some(tally) { tally.summarizes(ledger) }
+
+    ledger.record(rules, event)
+  }
+
+  ledger
+}
 
 pub fn Ledger.bars(self, competition: Competition) -> Bool {
   @bans.any(ban => ban.bars(competition))
 }
 
 // Adds the player's next game.
-pub fn Ledger.record(edit self, rules: Rules, event: Event) {
+fn Ledger.record(edit self, rules: Rules, event: Event) {
   claim @events == old @events + [event]
+  claim every tally: Tally {
+    if tally.summarizes(old self) and tally.checked_after(rules, event) is some(next) {
+      next.summarizes(self)
+    }
+  }
 
   game = @events.size
   @events.push(event)
@@ -85,6 +104,14 @@ fn new_ban(cause: Cause, game: Size, competition: Competition, penalty: Penalty)
 
 // A ban that's limited to this competition goes first, since no other competition can serve it.
 fn next_to_serve(bans: [Ban], competition: Competition) -> Size? {
+  proved require every ban in bans { ban.served_by.size <= ban.games }
+  claim if result is some(at) { at < bans.size and bans[at].bars(competition) }
+  claim if result is some(at) and bans[at].scope is :both { owed(bans, only(competition)) == 0 }
+  claim if result is some(at) { owed(bans, bans[at].scope) > 0 }
+  claim if result is none {
+    owed(bans, only(competition)) == 0 and owed(bans, :both) == 0
+  }
+
   bans.find_where(ban => ban.bars(competition) and ban.scope is not :both)
     else bans.find_where(ban => ban.bars(competition))
 }

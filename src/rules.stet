@@ -13,21 +13,25 @@ pub table covers(scope: Scope, competition: Competition) -> Bool {
   _       | _       => false
 }
 
+pub table only(competition: Competition) -> Scope {
+  :league => :league
+  :cup    => :cup
+}
+
 pub type Positive = Int where it >= 1
 
+// The upper limit only keeps the sum of a player's bans from overflowing.
+pub type Games = Int where 1 <= it <= 1_000_000
+
 // A ban's length. One that `crosses` applies in both competitions, and either can serve it.
-pub data Penalty { games: Positive, crosses: Bool }
+pub data Penalty { games: Games, crosses: Bool }
 
 // Where a penalty applies, if its card was shown in this competition.
 pub fn Penalty.scope(self, competition: Competition) -> Scope {
   claim covers(result, competition)
   claim (result is :both) == @crosses
 
-  if @crosses { return :both }
-  match competition {
-    :league => :league
-    :cup => :cup
-  }
+  if @crosses { :both } else { only(competition) }
 }
 
 // A ban for reaching `at` warnings, and again for each `then_every` more.
