@@ -51,7 +51,9 @@ pub type Ledger {
 
 pub fn replay(rules: Rules, events: [Event]) -> Ledger {
   claim result.events == events
-  claim if tally_after(rules, events) is some(tally) { tally.summarizes(result) }
+  claim if tally_after(rules, events) is some(tally) {
+    tally.summarizes(result) and every next: Competition { tally.bars(next) == result.bars(next) }
+  }
 
   var ledger = Ledger {}
   for at, event in events {

@@ -92,6 +92,8 @@ pub data UnknownOffence { offence: Text }
 // Judges the cards that stand against a player in one game. Two yellows are a dismissal, and don't
 // accumulate as warnings. A player is sent off only once, so only the gravest dismissal counts.
 pub fn Rules.judge(self, yellows: Size, red_offences: [Text]) -> Booking {
+  claim if succeeds { @could_give(result) }
+
   var dismissal: Dismissal? = if yellows >= 2 { @for_two_yellows() } else { none }
   for offence in red_offences {
     penalty = @red_cards.get(offence) else fail UnknownOffence { offence }
@@ -104,4 +106,39 @@ pub fn Rules.judge(self, yellows: Size, red_offences: [Text]) -> Booking {
 
 fn Rules.for_two_yellows(self) -> Dismissal {
   Dismissal { offence: "two yellow cards", penalty: @two_yellows }
+}
+
+// Whether some cards could come to this booking.
+pub spec fn Rules.could_give(self, booking: Booking) -> Bool {
+  dismissal = booking.dismissal else return true
+  @red_cards.get(dismissal.offence) == dismissal.penalty
+    or (dismissal == @for_two_yellows() and not booking.is_warned)
+}
+
+// All that a report could say about one player's cards.
+pub fn Rules.possible_bookings(self) -> List<Booking> {
+  claim every booking: Booking {
+    if @could_give(booking) { result.has(booking) }
+  }
+
+  var bookings: List<Booking> = [
+    Booking {},
+    Booking { is_warned: true },
+    Booking { dismissal: @for_two_yellows() },
+  ]
+  for offence, penalty in @red_cards {
+    invariant every booking: Booking {
+      if @could_give(booking) and not bookings.has(booking) {
+        booking.dismissal is some(red)
+          and _rest.has(red.offence)
+          and @red_cards.get(red.offence) == red.penalty
+      }
+    }
+
+    dismissal = Dismissal { offence, penalty }
+    bookings.push(Booking { dismissal })
+    bookings.push(Booking { is_warned: true, dismissal })
+  }
+
+  bookings
 }
