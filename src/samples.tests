@@ -3,7 +3,7 @@ import json
 import time { Date }
 import zone { LocalTime }
 import ./rules { Rules }
-import ./season { Filing, Fixture, Game, Id, Player, Registration, Status }
+import ./season { Card, Filing, Fixture, Game, Id, Player, Registration, Report, Sheet, Status }
 
 pub const rules_json: [u8] = embed "../demo/rules.json"
 
@@ -29,4 +29,13 @@ pub fn game(day: Int, home: Str, status: Status, filing: Filing = :not_due) -> G
   id = Id("{home}{day}")
   fixture = Fixture { id, kickoff: morning_of(day), home: Id(home), away: "Visitors", status }
   Game { competition: :league, fixture, filing }
+}
+
+pub fn yellow(id: Str) -> Card { Card { player: Id(id), color: :yellow, offence: none } }
+pub fn red(id: Str, offence: Str) -> Card { Card { player: Id(id), color: :red, offence } }
+
+// A played game whose report has just the home team's sheet.
+pub fn reported(day: Int, home: Str, lineup: [Str], cards: [Card] = []) -> Game {
+  sheet = Sheet { lineup: lineup.map(id => Id(id)), cards: copy cards }
+  game(day, home, :played, :filed(Report { home: sheet, away: none }))
 }

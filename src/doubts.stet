@@ -1,0 +1,81 @@
+// Finds the team sheets that are missing, or that can't be taken at their word.
+import ./season { Game, Season, Sheet, Side }
+
+pub type Doubt =
+  | no_report(reason: Text)
+  | no_sheet
+  | no_lineup
+  | unregistered_in_lineup(id: Text)  // This could be a suspended player's id, mistyped.
+  | unregistered_card(id: Text)
+  | double_booked(other_game: Text)  // This could be one game, listed twice.
+  | not_marked_played
+
+// Whether the doubt leaves it open that a player who isn't named appeared.
+pub fn Doubt.hides_appearances(self) -> Bool { self is not :not_marked_played }
+
+// Whether the doubt leaves it open that a player got cards other than those on the sheet.
+pub fn Doubt.hides_cards(self) -> Bool {
+  self is not :not_marked_played | :unregistered_in_lineup(_)
+}
+
+pub fn Doubt.describe(self, team: Str) -> Text {
+  match self {
+    :no_report(reason) => reason
+    :no_sheet => "the report has no sheet for {team}"
+    :no_lineup => "the lineup for {team} is empty"
+    :unregistered_in_lineup(id) => "the lineup for {team} has {id}, who isn't in the register"
+    :unregistered_card(id) => "the sheet for {team} has a card for {id}, who isn't in the register"
+    :double_booked(other) => "{team} also played {other} at the same time"
+    :not_marked_played => "it has a report, but is still marked as scheduled"
+  }
+}
+
+// What there is to go on for one side of a game.
+pub data Evidence { sheet: Sheet? = none, doubt: Doubt? = none }
+
+// `at` is the game's position in the season.
+pub fn evidence(season: Season, at: Size, side: Side) -> Evidence {
+  game = season.games[at]
+  report = match game.filing {
+    :not_due => return Evidence {}
+    :missing(reason) => return Evidence { doubt: :no_report(reason) }
+    :filed(filed) => filed
+  }
+
+  team = game.fixture.team(side)
+  if simultaneous_game(season, at, team) is some(other) {
+    return Evidence { doubt: :double_booked(other.label()) }
+  }
+
+  sheet = report.sheet(side) else return Evidence { doubt: :no_sheet }
+  Evidence { sheet, doubt: doubt_about(season, game, sheet) }
+}
+
+fn doubt_about(season: Season, game: Game, sheet: Sheet) -> Doubt? {
+  if sheet.lineup.is_empty() { return :no_lineup }
+  for card in sheet.cards {
+    if not card.overturned and not season.players.has(card.player) {
+      return :unregistered_card(card.player)
+    }
+  }
+
+  for id in sheet.lineup {
+    if not season.players.has(id) { return :unregistered_in_lineup(id) }
+  }
+
+  if game.fixture.status is :scheduled { :not_marked_played } else { none }
+}
+
+// Another game with a report, which has the team playing at the same time as this one.
+fn simultaneous_game(season: Season, at: Size, team: Str) -> Game? {
+  start = season.games[at].fixture.start()
+  first = season.games.partition_point(game => game.fixture.start() < start)
+  for other in first..season.games.size {
+    game = season.games[other]
+    if game.fixture.start() != start { break }
+    has_team = game.fixture.home == team or game.fixture.away == team
+    if other != at and has_team and game.filing is :filed(_) { return game }
+  }
+
+  none
+}
