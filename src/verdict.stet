@@ -8,6 +8,10 @@ import ./tally { Tally, tally_after }
 // What's known of one player in one game. A fact that isn't known is none.
 pub data Facts { competition: Competition, qualifies: Bool?, appeared: Bool?, booking: Booking? }
 
+pub fn Facts.is_certain(self) -> Bool {
+  @qualifies is not none and @appeared is not none and @booking is not none
+}
+
 pub type Verdict = sit_out | check | clear
 
 // The game as far as the reports go: it served nothing unless they show that it did, and there were

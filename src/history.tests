@@ -1,0 +1,104 @@
+import ./samples { game, player, red, reported, sample_rules, yellow }
+import ./season { Player, Status }
+import ./verdict { Verdict, decide }
+
+// Ana is the player under test. Bo and Cy fill the lineups of Rovers and United.
+fn history_of(ana: Player, games: [Game]) -> List<Entry> {
+  players = [ana, player("bo", [(1, "Rovers")]), player("cy", [(1, "United")])]
+  histories(sample_rules(), Season.new(players, games)).get("ana") else []
+}
+
+fn after(games: [Game], moves: [(Int, Str)] = [(1, "Rovers")]) -> Verdict {
+  past = history_of(player("ana", moves), games).map(entry => entry.facts)
+  decide(sample_rules(), past, :league)
+}
+
+fn sent_off(day: Int) -> Game {
+  reported(day, "Rovers", ["ana"], [red("ana", "denying a goal")])
+}
+
+test "a postponed or cancelled game serves nothing, and nor does the team's own no-show" {
+  status = each<Status>(:postponed, :cancelled, :home_no_show)
+  expect after([sent_off(2), game(9, "Rovers", status)]) == :sit_out
+  expect after([sent_off(2), game(9, "Rovers", :away_no_show)]) == :clear
+}
+
+test "a ban follows a player to a new team, and only that team's games then serve it" {
+  moves = [(1, "Rovers"), (5, "United")]
+  expect after([sent_off(2), reported(9, "Rovers", ["bo"])], moves) == :sit_out
+  expect after([sent_off(2), reported(4, "United", ["cy"])], moves) == :sit_out
+  expect after([sent_off(2), reported(4, "Rovers", ["bo"])], moves) == :clear
+  expect after([sent_off(2), reported(5, "United", ["cy"])], moves) == :clear
+}
+
+test "warnings follow a player to a new team" {
+  games = [(2, "Rovers"), (3, "Rovers"), (9, "United")].map(((day, team)) => {
+    reported(day, team, ["ana"], [yellow("ana")])
+  })
+
+  expect after(games, [(1, "Rovers"), (5, "United")]) == :sit_out
+}
+
+test "a card counts when the player was a guest of another team" {
+  expect after([reported(2, "United", ["ana"], [red("ana", "denying a goal")])]) == :sit_out
+}
+
+test "playing for another team at the same time isn't staying out" {
+  expect after([sent_off(2), reported(9, "Rovers", ["bo"]), reported(9, "United", ["ana"])])
+    == :sit_out
+}
+
+test "a card shows that a player was there, even if the lineup doesn't" {
+  card = Card { ..yellow("ana"), overturned: each(false, true) }
+  expect after([sent_off(2), reported(9, "Rovers", ["bo"], [card])]) == :sit_out
+}
+
+test "an overturned red card leaves no ban, even for an offence that the rules don't list" {
+  card = Card { ..red("ana", each("violent conduct", "biting")), overturned: true }
+  expect after([reported(2, "Rovers", ["ana"], [card])]) == :clear
+}
+
+test "overturning one of two yellows leaves a warning" {
+  cards = [Card { ..yellow("ana"), overturned: true }, yellow("ana")]
+  history = history_of(player("ana", [(1, "Rovers")]), [reported(2, "Rovers", ["ana"], cards)])
+  expect history[0].facts.booking == Booking { is_warned: true }
+}
+
+test "a game that was missed for an overturned card isn't credit against a later ban" {
+  card = Card { ..red("ana", "denying a goal"), overturned: true }
+  expect after([
+    reported(2, "Rovers", ["ana"], [card]),
+    reported(9, "Rovers", ["bo"]),
+    sent_off(16),
+  ]) == :sit_out
+}
+
+test "a sheet that's in doubt doesn't show that a player stayed out" {
+  doubtful = each(
+    game(9, "Rovers", :played, :missing("late")),
+    reported(9, "Rovers", []),
+    reported(9, "Rovers", ["anna"]),
+  )
+  expect after([sent_off(2), doubtful]) == :check
+}
+
+test "an unregistered id puts a player with no ban in doubt only if it has a card" {
+  expect after([reported(2, "Rovers", ["ana", "anna"])]) == :clear
+  expect after([reported(2, "Rovers", ["ana"], [red("anna", "denying a goal")])]) == :check
+}
+
+test "a red card on a doubtful sheet still stands" {
+  cards = [red("ana", "denying a goal"), yellow("anna")]
+  expect after([reported(2, "Rovers", each([], ["ana"]), cards)]) == :sit_out
+}
+
+test "another team's missing report puts nobody in doubt" {
+  expect after([game(2, "United", :played, :missing("late"))]) == :clear
+}
+
+test "an offence that the rules don't list is refused" {
+  expect after([reported(2, "Rovers", ["ana"], [red("ana", "biting")])]) fails UnruledCard {
+    offence: "biting",
+    game: "league Rovers2 on 2027-01-02",
+  }
+}
