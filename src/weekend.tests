@@ -1,0 +1,69 @@
+import ./samples { game, january, player, red, reported, sample_rules }
+import ./season { Card, Game }
+
+fn findings_for(games: [Game]) -> Findings {
+  season = Season.new([player("bo", [(1, "Rovers")]), player("ana", [(1, "Rovers")])], games)
+  find(sample_rules(), season, Weekend { saturday: january(23), sunday: january(24) })
+}
+
+fn summary(rulings: [Ruling]) -> Text {
+  rulings.map(ruling => "{ruling.entry.game} {ruling.standing.player} {ruling.verdict}").join(", ")
+}
+
+fn sent_off(day: Int) -> Game {
+  reported(day, "Rovers", ["ana", "bo"], [red("ana", "denying a goal")])
+}
+
+test "from Monday to Sunday, the coming weekend is that week's" {
+  expect Weekend.coming(january(each(4..=10)))
+    == Weekend { saturday: january(9), sunday: january(10) }
+  expect Weekend.coming(january(11))?.saturday == january(16)
+}
+
+test "each player gets a ruling for each weekend game" {
+  findings =
+    findings_for([sent_off(2), game(23, "Rovers", :scheduled), game(30, "Rovers", :scheduled)])
+  expect summary(findings.rulings) == "1 ana sit_out, 1 bo clear"
+}
+
+test "a game that's been called off needs no ruling, and the ban waits" {
+  findings = findings_for([sent_off(2), game(23, "Rovers", :postponed)])
+  expect findings.rulings.is_empty() and findings.banned.map(each => each.player) == ["ana"]
+}
+
+test "a game that's still to be played may or may not serve a ban" {
+  findings =
+    findings_for([sent_off(2), game(23, "Rovers", :scheduled), game(24, "Rovers", :scheduled)])
+  expect summary(findings.rulings) == "1 ana sit_out, 1 bo clear, 2 ana check, 2 bo clear"
+}
+
+test "a league ban leaves a player free for the cup" {
+  cup_tie = Game { ..game(23, "Rovers", :scheduled), competition: :cup }
+  findings = findings_for([sent_off(2), cup_tie])
+  expect summary(findings.rulings) == "1 ana clear, 1 bo clear" and findings.banned.size == 1
+}
+
+test "appearing under a ban is found, even after the ban is served" {
+  findings = findings_for([
+    sent_off(2),
+    reported(9, "Rovers", ["ana", "bo"]),
+    reported(16, "Rovers", ["bo"]),
+    reported(17, "Rovers", ["ana", "bo"]),
+  ])
+  expect summary(findings.appearances) == "1 ana sit_out" and findings.banned.is_empty()
+}
+
+test "an appearance isn't certain to be an offence if a missing report could have served the ban" {
+  findings = findings_for([
+    sent_off(2),
+    game(9, "Rovers", :played, :missing("late")),
+    reported(16, "Rovers", ["ana", "bo"]),
+  ])
+  expect summary(findings.appearances) == "2 ana check"
+}
+
+test "appearing after a card that was overturned is no offence" {
+  card = Card { ..red("ana", "violent conduct"), overturned: true }
+  findings = findings_for([reported(2, "Rovers", ["ana"], [card]), reported(9, "Rovers", ["ana"])])
+  expect findings.appearances.is_empty() and findings.banned.is_empty()
+}
