@@ -5,7 +5,14 @@ import ./season { Card, Game, Season, Side, qualifies }
 import ./verdict { Facts }
 
 // One game of a player's. `game` is its position in the season.
-pub data Entry { game: Size, side: Side, is_own_team: Bool, facts: Facts, doubt: Doubt? }
+pub data Entry {
+  game: Size,
+  side: Side,
+  is_own_team: Bool,
+  facts: Facts,
+  doubt: Doubt?,
+  was_elsewhere: Bool = false,
+}
 
 // The rules have no ban for a red card's offence.
 pub data UnruledCard { offence: Text, game: Text }
@@ -88,6 +95,7 @@ fn discount_games_spent_elsewhere(season: Season, edit history: List<Entry>) {
 
   for edit entry in history {
     if entry.facts.appeared != true and busy.has(season.games[entry.game].fixture.start()) {
+      entry.was_elsewhere = true
       entry.facts.qualifies = false
     }
   }
