@@ -1,0 +1,101 @@
+import ./samples { game, january, player, red, reported, sample_rules, yellow }
+import ./season { Card, Game, Player }
+import ./weekend { find }
+
+fn rovers() -> List<Player> { ["ana", "bo", "cy"].map(id => player(id, [(1, "Rovers")])) }
+
+fn bulletin(games: [Game], players: [Player] = rovers()) -> Text {
+  season = Season.new(players, games)
+  weekend = Weekend { saturday: january(23), sunday: january(24) }
+  write(season, weekend, find(sample_rules(), season, weekend))
+}
+
+test "a weekend with no games has just the three answers" {
+  expect bulletin([]) == """
+    Weekend of Saturday 23 January 2027
+
+    MUST SIT OUT
+      Nobody
+
+    CHECK BEFORE THEY PLAY
+      Nobody
+
+    APPEARED WHILE SUSPENDED
+      Nobody
+
+    """
+}
+
+test "suspensions, appearances, other bans and overturned cards are each shown once" {
+  cup_cards = [red("bo", "denying a goal"), Card { ..yellow("cy"), overturned: true }]
+  games = [
+    reported(2, "Rovers", ["ana"], [red("ana", "denying a goal")]),
+    reported(9, "Rovers", ["ana"]),
+    Game { ..reported(16, "Rovers", ["bo", "cy"], cup_cards), competition: :cup },
+    game(23, "Rovers", :scheduled),
+  ]
+  expect bulletin(games) == """
+    Weekend of Saturday 23 January 2027
+
+    MUST SIT OUT
+      Rovers, Saturday 10:00 against Visitors (league Rovers23)
+        ANA (ana)
+          banned for 1 league game, 1 left: denying a goal in league Rovers2 on 2027-01-02
+            league Rovers9 on 2027-01-09: not counted, the player appeared
+            cup Rovers16 on 2027-01-16: not counted, the ban doesn't cover it
+
+    CHECK BEFORE THEY PLAY
+      Nobody
+
+    APPEARED WHILE SUSPENDED
+      ANA (ana) for Rovers in league Rovers9 on 2027-01-09
+        was banned for 1 league game, 1 left: denying a goal in league Rovers2 on 2027-01-02
+
+    OTHER BANS STILL TO SERVE
+      BO (bo)
+        banned for 1 cup game, 1 left: denying a goal in cup Rovers16 on 2027-01-16
+          league Rovers23 on 2027-01-23: not counted, the ban doesn't cover it
+
+    OVERTURNED CARDS, NOT COUNTED
+      CY (cy): yellow card in cup Rovers16 on 2027-01-16
+
+    TEAMS WITH NO REGISTERED PLAYERS, NOT CHECKED
+      Visitors, Saturday 10:00 against Rovers (league Rovers23)
+
+    CLEAR TO PLAY
+      Rovers, Saturday 10:00 against Visitors (league Rovers23)
+        BO (bo), CY (cy)
+
+    """
+}
+
+test "a missing report lists the team for checking, with any ban on file first" {
+  text = bulletin([
+    reported(2, "Rovers", ["cy"], [red("cy", "denying a goal")]),
+    game(9, "Rovers", :played, :missing("it's late")),
+    reported(16, "Rovers", ["cy"]),
+    game(23, "Rovers", :scheduled),
+  ])
+  expect text.contains("""
+    CHECK BEFORE THEY PLAY
+      Rovers, Saturday 10:00 against Visitors (league Rovers23)
+        CY (cy)
+          banned for 1 league game, 1 left: denying a goal in league Rovers2 on 2027-01-02
+            league Rovers9 on 2027-01-09: not counted, it's late
+            league Rovers16 on 2027-01-16: not counted, the player appeared
+          may depend on league Rovers9 on 2027-01-09: it's late
+        No ban on file: ANA (ana), BO (bo)
+          may depend on league Rovers9 on 2027-01-09: it's late
+
+    APPEARED WHILE SUSPENDED
+      CY (cy) for Rovers in league Rovers16 on 2027-01-16, unless a report to chase shows otherwise
+    """)
+  expect text.contains("CHASE\n  league Rovers9 on 2027-01-09, Rovers v Visitors: it's late\n")
+  expect not text.contains("CLEAR TO PLAY")
+}
+
+test "a name can't forge a line" {
+  forger = Player { ..player("ana", [(1, "Rovers")]), name: "Ana\nMUST SIT OUT\u{1b}[2J" }
+  text = bulletin([game(23, "Rovers", :scheduled)], [forger])
+  expect text.count("\nMUST SIT OUT") == 1 and not text.contains("\u{1b}")
+}
