@@ -1,0 +1,227 @@
+// These tests run the real main against two fake servers, on a simulated network and clock. Each
+// test begins on Monday 2027-03-01 at 09:00 UTC.
+import server/scenarios {
+  Behavior, CommandResult, FakeResponse, PeerRequest, Peers, checkpoint, peer_address, run_command,
+  set_peer, set_peer_behavior, write_file,
+}
+import ./samples { rules_json }
+
+with scenarios
+
+// Each page is kept under its server and path, such as "cup/reports/C1".
+shared type FakeServers { pages: Map<Text, Text> }
+
+FakeServers is Peers {
+  fn respond(self, request: PeerRequest) -> FakeResponse {
+    expect request.route[0] == "GET"
+    body = @pages.get("{request.peer}/{request.route[1..].join("/")}")
+      else return FakeResponse { status: 404 }
+    FakeResponse { body }
+  }
+}
+
+fn FakeServers.publish(edit self, page: Str, body: Str) { @pages[page] = body }
+
+const players = `
+  [
+    {"id": "p1", "name": "Ana", "registrations": [{"from": "2026-09-01", "team": "Rovers"}]},
+    {"id": "p2", "name": "Bo", "registrations": [{"from": "2026-09-01", "team": "Rovers"}]}
+  ]
+  `
+
+fn fixture(id: Str, date: Str, status: Str) -> Text {
+  json.object()
+    .put("id", id)
+    .put("kickoff", "{date}T10:00")
+    .put("home", "Rovers")
+    .put("away", "Visitors")
+    .put("status", status)
+    .finish()
+}
+
+fn list(items: [Text]) -> Text { "[{items.join(",")}]" }
+
+const ana_sent_off = `
+  {"home": {
+    "lineup": ["p1", "p2"],
+    "cards": [{"player": "p1", "color": "red", "offence": "violent conduct"}]
+  }}
+  `
+const ana_out = `{"home": {"lineup": ["p2"], "cards": []}}`
+
+// Ana got three games in the cup, and has served two of them in the league.
+fn usual_pages() -> Map<Text, Text> {
+  league_fixtures = [
+    fixture("L1", "2027-02-13", "played"),
+    fixture("L2", "2027-02-20", "postponed"),
+    fixture("L3", "2027-02-27", "played"),
+    fixture("L4", "2027-03-06", "scheduled"),
+    fixture("L5", "2027-03-13", "scheduled"),
+  ]
+  Map.of_pairs([
+    ("league/players", players),
+    ("league/fixtures", list(league_fixtures)),
+    ("league/reports/L1", ana_out),
+    ("league/reports/L3", ana_out),
+    ("cup/fixtures", list([fixture("C1", "2027-02-06", "played")])),
+    ("cup/reports/C1", ana_sent_off),
+  ])
+}
+
+with Peers = FakeServers { pages: usual_pages() }
+
+fn with_servers(scene: fn()) {
+  variables: [Str] = ["LEAGUE_URL={peer_address("league")}", "CUP_URL={peer_address("cup")}"]
+  files: [(Str, [u8])] = [("rules.json", rules_json)]
+  scenarios.run(main, autostart: false, settings: variables, files: files, scene)
+}
+
+// The lines under a heading of the bulletin.
+fn under(heading: Str, run: CommandResult) -> Text {
+  (_, some(rest)) = run.stdout.cut_text("\n{heading}\n") else return ""
+  rest.cut_text("\n\n").0
+}
+
+test "a cup ban keeps a player out of the league, and only the reports that are due are fetched" {
+  with_servers(() => {
+    since = checkpoint()
+    run = run_command("rules.json")
+    expect run.exit_code == 0 and run.stderr == ""
+    expect run.stdout.starts_with("Weekend of Saturday 6 March 2027\n")
+    expect under("MUST SIT OUT", run) == """
+        Rovers, Saturday 10:00 against Visitors (league L4)
+          Ana (p1)
+            banned for 3 league or cup games, 1 left: violent conduct in cup C1 on 2027-02-06
+              league L1 on 2027-02-13: served
+              league L2 on 2027-02-20: not counted, it was postponed
+              league L3 on 2027-02-27: served
+      """
+    expect under("CLEAR TO PLAY", run).ends_with("\n    Bo (p2)\n")
+    expect since.outgoing_calls("GET /reports").size == 3
+  })
+}
+
+test "a card that's overturned after one run is gone from the next" {
+  with_servers(() => {
+    expect under("MUST SIT OUT", run_command("rules.json")).contains("Ana")
+
+    Peers.publish("cup/reports/C1", ana_sent_off.replace(`"red"`, `"red", "overturned": true`))
+    run = run_command("rules.json")
+    expect under("CLEAR TO PLAY", run).contains("Ana")
+    expect under("OVERTURNED CARDS, NOT COUNTED", run)
+      == "  Ana (p1): red card in cup C1 on 2027-02-06"
+  })
+}
+
+test "a scheduled game's report is missing once its kickoff has passed" {
+  with_servers(() => {
+    run = run_command("rules.json --today 2027-03-08")
+    expect run.stdout.starts_with("Weekend of Saturday 13 March 2027\n")
+    expect under("CHECK BEFORE THEY PLAY", run).contains("Ana")
+    expect under("REPORTS TO CHASE", run)
+      == "  league L4 on 2027-03-06, Rovers v Visitors: no report has been filed"
+  })
+}
+
+test "today is the date in the local time zone" {
+  with_servers(() => {
+    expect run_command("TZ=HST10 rules.json").stdout.starts_with("Weekend of Saturday 27 February")
+  })
+}
+
+test "a report that can't be fetched or read doesn't clear anyone whom it could ban" {
+  behavior = each(
+    Behavior { response: :status(404) },
+    Behavior { response: :status(500) },
+    Behavior { response: :status(401) },
+    Behavior { response: :stall },
+    Behavior { response: :drop },
+    Behavior { body: "<html>" },
+    Behavior { body: `{}` },
+    Behavior { body: ana_sent_off[..50] },
+  )
+  with_servers(() => {
+    set_peer_behavior("cup", Behavior { ..behavior, path: "/reports" })
+    run = run_command("rules.json")
+    expect run.exit_code == 0 and under("CLEAR TO PLAY", run) == ""
+    expect under("CHECK BEFORE THEY PLAY", run).contains("No ban on file: Ana (p1), Bo (p2)")
+    expect under("REPORTS TO CHASE", run).starts_with("  cup C1 on 2027-02-06")
+  })
+}
+
+test "whatever fails, a suspended player is never declared clear" {
+  with_servers(() => {
+    run = simulate(() => run_command("rules.json"))
+    expect not under("CLEAR TO PLAY", run).contains("Ana")
+    if run.exit_code == 0 {
+      expect (under("MUST SIT OUT", run) + under("CHECK BEFORE THEY PLAY", run)).contains("Ana")
+    }
+  })
+}
+
+test "without the register or a list of fixtures, there's no bulletin" {
+  (server, list_name) = each(("league", "players"), ("league", "fixtures"), ("cup", "fixtures"))
+  response = each<scenarios.PeerResponse>(:status(404), :status(503), :stall)
+  with_servers(() => {
+    set_peer_behavior(server, Behavior { path: "/{list_name}", response })
+    run = run_command("rules.json")
+    expect run.exit_code == 3 and run.stdout == ""
+    expect run.stderr.contains("sits-out: can't get the {server}'s {list_name}: ")
+  })
+}
+
+test "a fixture or a player that's listed twice is refused" {
+  with_servers(() => {
+    tie = fixture("C1", "2027-02-06", "played")
+    Peers.publish("cup/fixtures", list([tie, tie]))
+    expect run_command("rules.json") == CommandResult {
+      exit_code: 3,
+      stderr: "sits-out: can't get the cup's fixtures: C1 is listed twice\n",
+    }
+
+    Peers.publish("cup/fixtures", "[]")
+    Peers.publish("league/players", players.replace("p2", "p1"))
+    expect run_command("rules.json").stderr.ends_with("players: p1 is listed twice\n")
+  })
+}
+
+test "each token goes only to its own server" {
+  with_servers(() => {
+    since = checkpoint()
+    expect run_command("LEAGUE_TOKEN=for-league CUP_TOKEN=for-cup rules.json").exit_code == 0
+    for (path, own, other) in [
+      ("/players", "for-league", "for-cup"),
+      ("/reports/C1", "for-cup", "for-league"),
+    ] {
+      calls = since.outgoing_calls("GET {path}")
+      expect calls.size == 1 and calls[0].contains("Bearer {own}") and not calls[0].contains(other)
+    }
+  })
+}
+
+test "an offence that the rules don't list stops the run" {
+  with_servers(() => {
+    Peers.publish("cup/reports/C1", ana_sent_off.replace("violent conduct", "biting"))
+    expect run_command("rules.json") == CommandResult {
+      exit_code: 2,
+      stderr: "sits-out: the rules have no ban for \"biting\", a red card in cup C1 on 2027-02-06\n",
+    }
+  })
+}
+
+test "a bad command line, setting or rules file exits with 2" {
+  (arguments, complaint) = each(
+    ("", "RULES"),
+    ("nowhere.json", "can't read the rules"),
+    ("broken.json", "the rules aren't valid"),
+    ("rules.json --today 2027-02-30", "--today"),
+    ("rules.json --today 9999-12-31", "off the calendar"),
+    ("CUP_URL= rules.json", "CUP_URL"),
+    ("LEAGUE_URL=league rules.json", "LEAGUE_URL"),
+  )
+  with_servers(() => {
+    write_file("broken.json", `{"warnings": []}`)
+    run = run_command(arguments)
+    expect run.exit_code == 2 and run.stdout == "" and run.stderr.contains(complaint)
+  })
+}
