@@ -149,6 +149,29 @@ test "a report that can't be fetched or read doesn't clear anyone whom it could 
   })
 }
 
+test "a server that hangs isn't waited for once for each report" {
+  with_servers(() => {
+    Peers.publish(
+      "cup/fixtures",
+      list(List.filled_by(200, n => fixture("C{n}", "2027-02-06", "played"))),
+    )
+    set_peer_behavior("cup", Behavior { path: "/reports", response: :stall })
+    start = Clock.now()
+    run = run_command("rules.json")
+    expect Clock.now() - start < 2m
+    expect run.exit_code == 0 and under("CLEAR TO PLAY", run) == ""
+    expect under("REPORTS TO CHASE", run).lines().size == 200
+  })
+}
+
+test "reports that are merely late don't stop the others from being fetched" {
+  with_servers(() => {
+    late = List.filled_by(40, n => fixture("late{n}", "2027-01-09", "played"))
+    Peers.publish("cup/fixtures", list(late + [fixture("C1", "2027-02-06", "played")]))
+    expect under("MUST SIT OUT", run_command("rules.json")).contains("Ana")
+  })
+}
+
 test "whatever fails, a suspended player is never declared clear" {
   with_servers(() => {
     run = simulate(() => run_command("rules.json"))

@@ -7,6 +7,7 @@ import ./rules { Competition }
 import ./season { Filing, Fixture, Game, Player, Report }
 
 const max_calls_at_once = 8
+const no_answer = "the server stopped answering"
 
 pub type Server { competition: Competition, api: web.Client }
 
@@ -41,17 +42,34 @@ pub fn Server.games(self, now: LocalTime, last_day: Date) -> List<Game> {
   }
 
   wanted = fixtures.filter(fixture => fixture.kickoff.date <= last_day)
-  tasks.map(wanted, max_tasks: max_calls_at_once, fixture => {
-    filing: Filing = if fixture.is_report_due(now) { @report(fixture.id) } else { :not_due }
-    Game { competition: @competition, fixture, filing }
+  due = wanted.filter(fixture => fixture.is_report_due(now))
+  filings = @reports(due.map(fixture => Text(fixture.id)))
+  wanted.map(fixture => {
+    Game { competition: @competition, fixture, filing: filings.get(fixture.id) else :not_due }
   })
+}
+
+// Stops asking once a whole batch has timed out, so that a server that has hung doesn't cost a wait
+// for every report of the season.
+fn Server.reports(self, ids: [Text]) -> Map<Text, Filing> {
+  var filings = Map.of(ids, id => (id, Filing.missing(no_answer)))
+  for batch in ids.chunks(max_calls_at_once) {
+    answers = tasks.map(batch, id => @report(id))
+    for at, filing in answers { filings[batch[at]] = filing }
+    if answers.all(filing => filing == :missing(no_answer)) { break }
+  }
+
+  filings
 }
 
 // A report that can't be fetched or read is as good as missing.
 fn Server.report(self, id: Str) -> Filing {
   report = @api.get_json<Report>("/reports/{id}") catch e {
-    if e.cause is :missing { return :missing("no report has been filed") }
-    return :missing("the report couldn't be read: {e.operator_message()}")
+    return :missing(match e.cause {
+      :missing => "no report has been filed"
+      :timed_out => no_answer
+      else => "the report couldn't be read: {e.operator_message()}"
+    })
   }
 
   :filed(report)
