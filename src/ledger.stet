@@ -49,8 +49,22 @@ pub type Ledger {
     }
   }
 
+spec fn has_ban_for(bans: [Ban], at: Int, event: Event) -> Bool {
+  dismissal = event.booking.dismissal else return true
+  any ban in bans {
+    ban.shown_in == at
+      and ban.games == dismissal.penalty.games
+      and ban.scope == dismissal.penalty.scope(event.competition)
+  }
+}
+
 pub fn replay(rules: Rules, events: [Event]) -> Ledger {
   claim result.events == events
+
+  // No dismissal is forgotten or shortened.
+  claim every at, event in events { has_ban_for(result.bans, at, event) }
+
+  // The tally, which verdicts are based on, agrees with the ledger.
   claim if tally_after(rules, events) is some(tally) {
     tally.summarizes(result) and every next: Competition { tally.bars(next) == result.bars(next) }
   }
@@ -58,6 +72,7 @@ pub fn replay(rules: Rules, events: [Event]) -> Ledger {
   var ledger = Ledger {}
   for at, event in events {
     invariant ledger.events == events[..at]
+    invariant every earlier in 0..at { has_ban_for(ledger.bans, earlier, events[earlier]) }
     invariant if tally_after(rules, events[..at]) is some(tally) { tally.summarizes(ledger) }
 
     ledger.record(rules, event)
@@ -82,6 +97,13 @@ pub fn Ledger.was_barred_from(self, game: Size) -> Bool {
 // Adds the player's next game.
 fn Ledger.record(edit self, rules: Rules, event: Event) {
   claim @events == old @events + [event]
+  claim has_ban_for(@bans, (old @events).size, event)
+  claim @bans.size >= (old @bans).size and every at, ban in old @bans {
+    @bans[at].shown_in == ban.shown_in
+      and @bans[at].games == ban.games
+      and @bans[at].scope == ban.scope
+  }
+
   claim every tally: Tally {
     if tally.summarizes(old self) and tally.checked_after(rules, event) is some(next) {
       next.summarizes(self)
