@@ -15,3 +15,23 @@ SPEC.md leaves these open. Each says what the program does until the owner decid
 4. Nobody is told to sit out, or accused of playing while suspended, if a missing report could mean that they weren't.
 5. A ban ends only by being served. Changing teams doesn't shake it off.
 6. An overturned card costs a player nothing.
+
+## Other rules
+- The weekend is Saturday and Sunday. On those days it's the one that's under way. Fixtures after it are ignored.
+- `--today` means the start of that day. It doesn't hide reports that have been filed since.
+- A fixture that's still `scheduled` after its kickoff is taken to have a missing report. If it has a report, the lineups and cards count, but it isn't certain to serve a ban until its status changes.
+- A game that hasn't kicked off may or may not serve a ban, and is supposed to bring no cards. So a player with one game left and two this weekend sits out the first, and is listed for checking for the second.
+- Two yellows in a game don't accumulate as warnings. One yellow before a straight red does.
+- A player is dismissed at most once in a game, and a warning reaches at most one threshold. The longest ban applies, and of equal ones, one that crosses competitions.
+- Cards in an abandoned game stand.
+- Warnings follow a player to a new team, as bans do. Only the games of the team that the player belongs to on the day can serve a ban.
+- Of two registrations with the same date, the one that's listed later wins.
+- A player who's in a lineup or was shown a card has appeared. That includes appearing as another team's guest, where cards count too. Their own team's game with the same kickoff then serves nothing.
+- An empty lineup, or one with an id that isn't in the register, doesn't show that anyone stayed out.
+- If a lineup is empty, or a card is for an id that isn't in the register, the team's cards in that game count as unknown, except for a player whom the sheet shows sent off.
+- If two reports have one team playing at the same kickoff, both count as missing for that team, since they may be one game listed twice.
+- A fixture's or a player's id that a server lists twice stops the run, with exit code 3.
+- Players who aren't in the register aren't tracked. A team that plays this weekend with none registered is listed as not checked.
+- A past appearance is listed if a ban on file covered it, with a caveat if a missing report could change that. It isn't listed on the strength of a card that a missing report might hold.
+- A player who's listed for checking is shown all of their earlier games that are in doubt, though not all of them may matter.
+- A call is tried up to three times. When eight reports in one batch time out, the rest of that server's count as missing.

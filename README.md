@@ -1,3 +1,71 @@
 # Who Sits Out Saturday
 
-Reads league and cup match reports, and works out which players are suspended for the coming weekend.
+Fetches fixtures, lineups and cards from a league's server and a cup's, and replays them under the league's own rules. It prints who must sit out the coming weekend and why, who needs checking because a report is missing, and any past game in which a suspended player appeared. It saves nothing, so a late, corrected or overturned report takes effect on the next run.
+
+## Running it
+Build it with `stet build`, which writes tmp/main. To try it on the small league in demo/:
+
+    timeout 10 python3 -m http.server 8000 --bind 127.0.0.1 --directory demo 2>/dev/null &
+    sleep 1
+    export LEAGUE_URL=http://127.0.0.1:8000/league CUP_URL=http://127.0.0.1:8000/cup
+    tmp/main demo/rules.json --today 2027-01-08
+
+That prints [demo/bulletin.txt](demo/bulletin.txt), which begins:
+
+    Weekend of Saturday 9 January 2027
+
+    MUST SIT OUT
+      United, Saturday 10:00 against Rovers (league L7)
+        Ana Ruiz (p1)
+          banned for 3 league or cup games, 2 left: violent conduct in cup C1 on 2026-12-05
+            league L3 on 2026-12-12: served
+            league L5 on 2026-12-19: not counted, it was postponed
+
+Without `--today` it goes by the machine's clock and time zone, which should be the league's. If a server needs a bearer token, set LEAGUE_TOKEN or CUP_TOKEN.
+
+| Exit code | Meaning |
+|-|-|
+| 0 | The bulletin was printed. A report that couldn't be fetched or read counts as missing. |
+| 1 | The output couldn't be written. |
+| 2 | An argument, a setting or the rules file is wrong, or the rules have no ban for a red card's offence. |
+| 3 | The register or a list of fixtures couldn't be fetched or read, so there's no bulletin. |
+
+## The rules file
+[demo/rules.json](demo/rules.json) is a full example. A ban is written as `{"games": 3, "crosses": true}`, with up to a million games. One that `crosses` applies in both competitions, and games in either serve it. Otherwise it stays in the competition where the card was shown.
+
+| Field | What it gives |
+|-|-|
+| `warnings` | A list of thresholds. Each gives its `ban` when the yellow cards `counted_in` `"league"`, `"cup"` or `"both"` reach `at`, and again after each `then_every` more, if that's there. |
+| `two_yellows` | The ban for two yellow cards in one game. |
+| `red_cards` | The ban for each offence. |
+| `abandoned_games_serve` | Whether an abandoned game counts toward a ban. |
+| `walkovers_serve` | Whether a game counts if the other team didn't come. |
+
+## What the servers send
+Both answer these GET requests with JSON, and use the same ids for players and the same names for teams. demo/league and demo/cup have examples.
+
+| Path | The answer |
+|-|-|
+| `/players`, on the league's server only | A list of `{"id", "name", "registrations"}`. A registration is `{"from": "2027-01-04", "team": "United"}`, and lasts until the next one. A null team means that the player left. |
+| `/fixtures` | A list of `{"id", "kickoff", "home", "away", "status"}`. The kickoff is a local time, such as `2027-01-09T10:00`. The status is `scheduled`, `played`, `abandoned`, `postponed`, `cancelled`, `home_no_show` or `away_no_show`. A game that was played and later awarded stays `played`. |
+| `/reports/ID` | The fixture's latest report, or 404 if there's none yet. It's `{"home": SHEET, "away": SHEET}`, and a sheet that isn't in yet is left out. |
+
+A sheet is `{"lineup": [player ids], "cards": [cards]}`. A card is `{"player", "color"}`, where the color is `yellow` or `red`. A red card also has an `offence`, and either may have `"overturned": true`. A dismissal for a second yellow is sent as just the two yellow cards.
+
+## What's proved, and what's tested
+These are proved, for one player's games in order, given what's known of each:
+- A game counts toward a ban only if it came after the card, it qualifies, the ban covers its competition, and the player stayed out.
+- One game never serves two bans.
+- Each game's dismissal leads to a ban of its full length, which is never dropped or shortened.
+- Whatever the player's missing reports hold, a player who's declared clear isn't suspended, and one who's told to sit out is. The same decision says whether a past appearance was certainly under a ban.
+- A postponed or cancelled game never qualifies, and nor does one that the player's own team didn't come to.
+- A game in which all of a player's cards were overturned gives no warning and no dismissal.
+
+The rest is only tested:
+- That a player is listed for checking *only* if the answer could go either way. This is compared with trying every way to fill in the reports.
+- Which warnings reach a threshold, and which of several cards is a game's dismissal.
+- Working out a player's games and what's known of each, which includes transfers, and spotting the sheets that can't be trusted.
+- Finding the weekend's games and the past appearances, and wording the bulletin.
+- The calls to the servers, against fakes that fail, hang and send damaged reports.
+
+test/large.py runs a league of 2,000 players and 2,000 games, which takes a few seconds.

@@ -20,7 +20,7 @@ import ./weekend { Weekend, find }
 // Prints who must sit out the coming weekend, from the servers at LEAGUE_URL and CUP_URL.
 data Options {
   rules: cli.File,  // the league's rules, as JSON
-  today: Date?,     // answer as at the start of this day, such as 2027-01-08
+  today: Date?,     // take this as today's date, such as 2027-01-08
 }
 
 Options is cli.Cli { rules as "RULES", today as "--today DATE" }
