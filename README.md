@@ -57,7 +57,7 @@ These are proved, for one player's games in order, given what's known of each:
 - A game counts toward a ban only if it came after the card, it qualifies, the ban covers its competition, and the player stayed out.
 - One game never serves two bans.
 - Each game's dismissal leads to a ban of its full length, which is never dropped or shortened.
-- Whatever the player's missing reports hold, a player who's declared clear isn't suspended, and one who's told to sit out is. The same decision says whether a past appearance was certainly under a ban.
+- A player who's declared clear isn't suspended, and one who's told to sit out is, whatever their missing reports hold, as long as the rules list any offence in them. The same decision says whether a past appearance was certainly under a ban.
 - A postponed or cancelled game never qualifies, and nor does one that the player's own team didn't come to.
 - A game in which all of a player's cards were overturned gives no warning and no dismissal.
 

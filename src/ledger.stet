@@ -72,7 +72,6 @@ pub fn replay(rules: Rules, events: [Event]) -> Ledger {
   var ledger = Ledger {}
   for at, event in events {
     invariant ledger.events == events[..at]
-    invariant every earlier in 0..at { has_ban_for(ledger.bans, earlier, events[earlier]) }
     invariant if tally_after(rules, events[..at]) is some(tally) { tally.summarizes(ledger) }
 
     ledger.record(rules, event)

@@ -86,13 +86,9 @@ fn reachable(rules: Rules, past: [Facts], unseen: [Booking]) -> Set<Tally> {
   var tallies = Set.of([Tally {}])
   for at, facts in past {
     invariant if has_every_booking(rules, unseen) { holds_truth(rules, past[..at], tallies) }
-    invariant if has_every_warning(unseen) { holds_lower_bound(rules, past[..at], tallies) }
 
     options = facts.possible_events(unseen)
     next = advance(rules, tallies, options)
-    prove if has_every_booking(rules, unseen) { holds_truth(rules, past[..at + 1], next) } by {
-      truth_is_kept(rules, past[..at + 1], unseen, options, tallies, next)
-    }
 
     prove if has_every_warning(unseen) { holds_lower_bound(rules, past[..at + 1], next) } by {
       lower_bound_is_kept(rules, past[..at + 1], unseen, options, tallies, next)

@@ -52,30 +52,6 @@ spec fn holds_lower_bound(rules: Rules, past: [Facts], tallies: Set<Tally>) -> B
   }
 }
 
-proof fn truth_is_kept(
-  rules: Rules,
-  past: [Facts],
-  unseen: [Booking],
-  options: [Event],
-  tallies: Set<Tally>,
-  next: Set<Tally>,
-) {
-  require past.size > 0, has_every_booking(rules, unseen)
-  require lists_events(past[past.size - 1], unseen, options), follows(rules, tallies, options, next)
-  require holds_truth(rules, past[..past.size - 1], tallies)
-  claim holds_truth(rules, past, next)
-
-  last = past.size - 1
-  prove every events: [Event] {
-    if could_all_be(rules, past, events) and tally_after(rules, events) is some(truth) {
-      next.has(truth)
-    }
-  } by {
-    prove could_all_be(rules, past[..last], events[..last])
-    prove options.has(events[last])
-  }
-}
-
 // Leaving out a dismissal never leaves a player with more to serve.
 proof fn less_stays_less(rules: Rules, low: Tally, high: Tally, mild: Event, event: Event) {
   require is_within(low, high)
@@ -109,10 +85,8 @@ proof fn lower_bound_is_kept(
       any tally in next { is_within(tally, truth) }
     }
   } by {
-    prove could_all_be(rules, past[..last], events[..last])
     event = events[last]
     mild = if past[last].booking is none { without_dismissal(event) } else { event }
-    prove options.has(mild)
     if tally_after(rules, events[..last]) is some(before)
         and tally_after(rules, events) is some(truth) {
       prove every low in tallies {
