@@ -1,5 +1,5 @@
 import ./samples { game, january, player, red, reported, sample_rules, yellow }
-import ./season { Card, Game, Player }
+import ./season { Card, Game, Player, Registration }
 import ./weekend { find }
 
 fn rovers() -> List<Player> { ["ana", "bo", "cy"].map(id => player(id, [(1, "Rovers")])) }
@@ -92,6 +92,38 @@ test "a missing report lists the team for checking, with any ban on file first" 
     """)
   expect text.contains("CHASE\n  league Rovers9 on 2027-01-09, Rovers v Visitors: it's late\n")
   expect not text.contains("CLEAR TO PLAY")
+}
+
+test "each sheet that's in doubt is listed with its reason" {
+  var lagging = reported(5, "Rovers", ["ana"])
+  lagging.fixture.status = :scheduled
+  text = bulletin([
+    reported(2, "Rovers", []),
+    reported(3, "Rovers", ["anna"]),
+    reported(4, "Rovers", ["ana"], [yellow("anna")]),
+    lagging,
+    reported(6, "Rovers", ["ana"]),
+    Game { ..reported(6, "Rovers", ["ana"]), competition: :cup },
+  ])
+  expect text.lines().filter_map(line => line.cut_text("Rovers v Visitors: ").1) == [
+    "the lineup for Rovers is empty",
+    "the lineup for Rovers has anna, who isn't in the register",
+    "the sheet for Rovers has a card for anna, who isn't in the register",
+    "it has a report, but is still marked as scheduled",
+    "Rovers also played cup Rovers6 on 2027-01-06 at the same time",
+    "Rovers also played league Rovers6 on 2027-01-06 at the same time",
+  ]
+}
+
+test "a player who has left the league keeps an unfinished ban" {
+  var players = rovers()
+  players[0].registrations.push(Registration { from: january(5), team: none })
+  games = [
+    reported(2, "Rovers", ["ana"], [red("ana", "denying a goal")]),
+    reported(9, "Rovers", ["bo"]),
+  ]
+  expect bulletin(games, players)
+    .contains("TO SERVE\n  ANA (ana)\n    banned for 1 league game, 1 left")
 }
 
 test "a name can't forge a line" {

@@ -44,6 +44,13 @@ test "a missing report could hold a warning that brings a ban on, or forward" {
   expect for_league([missing(), warned, warned, absent(), warned]) == :check
 }
 
+test "a ban is found that takes different cards in two missing reports" {
+  // One unseen warning makes the last one the third. With two, the ban came sooner and was served.
+  warned = played(yellows: 1)
+  past = [missing(), missing()] + List.filled(6, absent()) + [warned, absent(), warned]
+  expect for_league(past) == :check
+}
+
 test "a whole season of missing reports is decided" {
   season = List.filled_by(60, at => missing(if at % 6 == 0 { :cup } else { :league }))
   expect for_league(season) == :check
