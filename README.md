@@ -5,7 +5,7 @@ Fetches fixtures, lineups and cards from a league's server and a cup's, and repl
 ## Running it
 Build it with `stet build`, which writes tmp/main. To try it on the small league in demo/:
 
-    timeout 10 python3 -m http.server 8000 --bind 127.0.0.1 --directory demo 2>/dev/null &
+    timeout 10 python3 -m http.server 8000 --bind 127.0.0.1 --directory demo >/dev/null 2>&1 &
     sleep 1
     export LEAGUE_URL=http://127.0.0.1:8000/league CUP_URL=http://127.0.0.1:8000/cup
     tmp/main demo/rules.json --today 2027-01-08
