@@ -1,3 +1,6 @@
+import random
+import ./drawn { Drawn, sound_season }
+import ./model { Outing, truth_of }
 import ./samples { game, january, player, red, reported, sample_rules }
 import ./season { Card, Game }
 
@@ -66,4 +69,38 @@ test "appearing after a card that was overturned is no offence" {
   card = Card { ..red("ana", "violent conduct"), overturned: true }
   findings = findings_for([reported(2, "Rovers", ["ana"], [card]), reported(9, "Rovers", ["ana"])])
   expect findings.appearances.is_empty() and findings.banned.is_empty()
+}
+
+// ## Whole seasons, drawn at random
+
+const seasons_per_seed = 10
+
+fn verdicts(drawn: Drawn, rulings: [Ruling]) -> Map<Outing, Verdict> {
+  season = drawn.season()
+  by_outing = Map.of(rulings, ruling => {
+    game = season.games[ruling.entry.game].fixture.id
+    (Outing { game, player: ruling.standing.player }, ruling.verdict)
+  })
+
+  expect by_outing.size == rulings.size
+  by_outing
+}
+
+fn verdict_for(is_barred: Bool) -> Verdict {
+  if is_barred { :sit_out } else { :clear }
+}
+
+test "with every report in, the findings are those of a plain model" (seed: u64) {
+  var rng = random.new(seed)
+  for _ in 0..seasons_per_seed {
+    drawn = sound_season(edit rng)
+    (findings, truth) = (drawn.findings(), truth_of(drawn))
+    expect verdicts(drawn, findings.rulings)
+      == Map.of_pairs(truth.is_barred.map((outing, is_barred) => (outing, verdict_for(is_barred))))
+    expect verdicts(drawn, findings.appearances)
+      == Map.of_pairs(truth.played_banned.map(outing => (outing, Verdict.sit_out)))
+    expect Map.of(findings.banned, each => {
+      (each.player, each.ledger.bans.sum(ban => ban.games_left()))
+    }) == truth.games_owed
+  }
 }
