@@ -66,7 +66,8 @@ fn doubt_about(season: Season, game: Game, sheet: Sheet) -> Doubt? {
   if game.fixture.status is :scheduled { :not_marked_played } else { none }
 }
 
-// Another game with a report, which has the team playing at the same time as this one.
+// Another game that has the team playing at the same time as this one. Its report may be missing,
+// or else losing it would make this one's look trustworthy.
 fn simultaneous_game(season: Season, at: Size, team: Str) -> Game? {
   start = season.games[at].fixture.start()
   first = season.games.partition_point(game => game.fixture.start() < start)
@@ -74,7 +75,7 @@ fn simultaneous_game(season: Season, at: Size, team: Str) -> Game? {
     game = season.games[other]
     if game.fixture.start() != start { break }
     has_team = game.fixture.home == team or game.fixture.away == team
-    if other != at and has_team and game.filing is :filed(_) { return game }
+    if other != at and has_team and game.filing is not :not_due { return game }
   }
 
   none

@@ -102,3 +102,8 @@ test "an offence that the rules don't list is refused" {
     game: "league Rovers2 on 2027-01-02",
   }
 }
+
+test "a report is set aside if the team's other game at that time has one, or is missing one" {
+  twin = Game { ..sent_off(2), competition: :cup }
+  expect after([sent_off(2), each(twin, Game { ..twin, filing: :missing("late") })]) == :check
+}
