@@ -27,6 +27,7 @@ SPEC.md leaves these open. Each says what the program does until the owner decid
 - Warnings follow a player to a new team, as bans do. Only the games of the team that the player belongs to on the day can serve a ban.
 - Of two registrations with the same date, the one that's listed later wins.
 - A player who's in a lineup or was shown a card has appeared. That includes appearing as another team's guest, where cards count too. Their own team's game with the same kickoff then serves nothing.
+- A game isn't certain to serve a ban if the player had another at the same kickoff that they may have appeared in, or that might serve one too. So a walkover that's listed twice leads to checking, and doesn't count double.
 - An empty lineup, or one with an id that isn't in the register, doesn't show that anyone stayed out.
 - If a lineup is empty, or a card is for an id that isn't in the register, the team's cards in that game count as unknown, except for a player whom the sheet shows sent off.
 - If one team has two games at the same kickoff, and a report is due for each, both reports count as missing for that team, since they may be one game listed twice. That's so even if only one has been filed.

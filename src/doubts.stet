@@ -9,6 +9,7 @@ pub type Doubt =
   | unregistered_card(id: Text)
   | double_booked(other_game: Text)  // This could be one game, listed twice.
   | not_marked_played
+  | shared_kickoff(other_game: Text)  // This is about one player's games, and never about a sheet.
 
 // Whether the doubt leaves it open that a player who isn't named appeared.
 pub fn Doubt.hides_appearances(self) -> Bool { self is not :not_marked_played }
@@ -27,6 +28,7 @@ pub fn Doubt.describe(self, team: Str) -> Text {
     :unregistered_card(id) => "the sheet for {team} has a card for {id}, who isn't in the register"
     :double_booked(other) => "{team} also played {other} at the same time"
     :not_marked_played => "it has a report, but is still marked as scheduled"
+    :shared_kickoff(other) => "it had the same kickoff as {other}"
   }
 }
 

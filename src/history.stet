@@ -34,7 +34,7 @@ pub fn histories(rules: Rules, season: Season) -> Map<Text, List<Entry>> {
     }
   }
 
-  for _, edit history in by_player { discount_games_spent_elsewhere(season, edit history) }
+  for _, edit history in by_player { history = discount_shared_kickoffs(season, history) }
   by_player
 }
 
@@ -87,16 +87,31 @@ fn standing_booking(rules: Rules, cards: [Card]) -> Booking {
   rules.judge(standing.size - reds.size, offences)
 }
 
-// A player who turned out for another team while their own was playing didn't stay out.
-fn discount_games_spent_elsewhere(season: Season, edit history: List<Entry>) {
-  busy = Set.of(history.filter_map(entry => {
-    if entry.facts.appeared == true { season.games[entry.game].fixture.start() } else { none }
-  }))
+fn discount_shared_kickoffs(season: Season, history: [Entry]) -> List<Entry> {
+  history.map(entry => {
+    kickoff = season.games[entry.game].fixture.kickoff
+    entry.beside(season, history.filter(other => {
+      other.game != entry.game and season.games[other.game].fixture.kickoff == kickoff
+    }))
+  })
+}
 
-  for edit entry in history {
-    if entry.facts.appeared != true and busy.has(season.games[entry.game].fixture.start()) {
-      entry.was_elsewhere = true
-      entry.facts.qualifies = false
-    }
+// What's left of an entry, given the player's other games with the same kickoff.
+fn Entry.beside(self, season: Season, others: [Entry]) -> Entry {
+  if @facts.appeared == true { return self }
+
+  // A player who turned out for another team while their own was playing didn't stay out.
+  if others.any(other => other.facts.appeared == true) {
+    return Entry { ..self, was_elsewhere: true, facts: Facts { ..@facts, qualifies: false } }
   }
+
+  // The player may have been in the other game, or the two may be one game, listed twice.
+  rival =
+    others.first_where(other => other.facts.appeared is none or other.facts.qualifies != false)
+  if @facts.qualifies == true and rival is some(other) {
+    doubt = @doubt else Doubt.shared_kickoff(season.games[other.game].label())
+    return Entry { ..self, doubt, facts: Facts { ..@facts, qualifies: none } }
+  }
+
+  self
 }

@@ -107,3 +107,27 @@ test "a report is set aside if the team's other game at that time has one, or is
   twin = Game { ..sent_off(2), competition: :cup }
   expect after([sent_off(2), each(twin, Game { ..twin, filing: :missing("late") })]) == :check
 }
+
+test "a game isn't certain to serve if the player may have been in another at that time" {
+  walkover = game(9, "Rovers", :away_no_show)
+  (day, expected) = each<(Int, Verdict)>((9, :check), (8, :clear))
+  unseen = Game { ..game(day, "Rovers", :played, :missing("late")), competition: :cup }
+  in_cup =
+    [10, 11, 12].map(later => Game { ..reported(later, "Rovers", ["bo"]), competition: :cup })
+  expect after([sent_off(2), walkover, unseen] + in_cup) == expected
+}
+
+test "a walkover that both servers list doesn't serve twice" {
+  walkover = game(9, "Rovers", :away_no_show)
+  games = [
+    reported(2, "Rovers", ["ana"], [red("ana", "violent conduct")]),
+    reported(3, "Rovers", ["bo"]),
+    walkover,
+  ]
+  expect after(games + [Game { ..walkover, competition: :cup }]) == :check
+}
+
+test "a game still serves if another at that time was called off" {
+  gave_way = Game { ..game(9, "Rovers", :postponed), competition: :cup }
+  expect after([sent_off(2), reported(9, "Rovers", ["bo"]), gave_way]) == :clear
+}

@@ -56,3 +56,12 @@ test "a ban for warnings names their games, and a game that served another ban s
     "league Rovers7 on 2027-01-07: not counted, it served another ban",
   ]
 }
+
+test "a walkover that's listed twice says why it isn't counted" {
+  walkover = game(9, "Rovers", :away_no_show)
+  sent_off = reported(2, "Rovers", ["ana"], [red("ana", "violent conduct")])
+  expect story([sent_off, walkover, Game { ..walkover, competition: :cup }])[1..] == [
+    "league Rovers9 on 2027-01-09: not counted, it had the same kickoff as cup Rovers9 on 2027-01-09",
+    "cup Rovers9 on 2027-01-09: not counted, it had the same kickoff as league Rovers9 on 2027-01-09",
+  ]
+}
