@@ -31,6 +31,7 @@ SPEC.md leaves these open. Each says what the program does until the owner decid
 - An empty lineup, or one with an id that isn't in the register, doesn't show that anyone stayed out.
 - If a lineup is empty, or a card is for an id that isn't in the register, the team's cards in that game count as unknown, except for a player whom the sheet shows sent off.
 - If one team has two games at the same kickoff, and a report is due for each, both reports count as missing for that team, since they may be one game listed twice. That's so even if only one has been filed.
+- A doubt about a sheet applies to that team's players and to any guest whom it names, even if the sheet counts as missing.
 - A fixture's or a player's id that a server lists twice stops the run, with exit code 3.
 - Players who aren't in the register aren't tracked. A team that plays this weekend with none registered is listed as not checked.
 - A past appearance is listed if a ban on file covered it, with a caveat if a missing report could change that. It isn't listed on the strength of a card that a missing report might hold.

@@ -35,6 +35,13 @@ pub fn Doubt.describe(self, team: Str) -> Text {
 // What there is to go on for one side of a game.
 pub data Evidence { sheet: Sheet? = none, doubt: Doubt? = none }
 
+pub fn Evidence.hides_appearances(self) -> Bool { @doubt?.hides_appearances() else false }
+
+// A sheet that's there is taken at its word about a player who was sent off.
+pub fn Evidence.hides_cards(self, was_sent_off: Bool) -> Bool {
+  (@doubt?.hides_cards() else false) and not (was_sent_off and @sheet is not none)
+}
+
 // `at` is the game's position in the season.
 pub fn evidence(season: Season, at: Size, side: Side) -> Evidence {
   game = season.games[at]

@@ -10,7 +10,7 @@ pub data Entry {
   side: Side,
   is_own_team: Bool,
   facts: Facts,
-  doubt: Doubt?,
+  doubt: (Side, Doubt)?,  // with the side that it's about
   was_elsewhere: Bool = false,
 }
 
@@ -23,13 +23,13 @@ pub fn histories(rules: Rules, season: Season) -> Map<Text, List<Entry>> {
   var by_player = Map<Text, List<Entry>>()
   for at, game in season.games {
     sides = [evidence(season, at, :home), evidence(season, at, :away)]
-    for id, (side, is_own_team) in involved(season, game, sides) {
+    for id, (side, is_own_team) in involved(season, game) {
       var facts = facts_about(rules, game, sides, side, id) catch e {
         fail UnruledCard { offence: e.offence, game: game.label() }
       }
 
       if not is_own_team { facts.qualifies = false }
-      doubt = if facts.is_certain() { none } else { sides[Int(side)].doubt }
+      doubt = if facts.is_certain() { none } else { first_doubt(game, sides, side, id) }
       by_player.get_or_insert(id, []).push(Entry { game: at, side, is_own_team, facts, doubt })
     }
   }
@@ -39,20 +39,36 @@ pub fn histories(rules: Rules, season: Season) -> Map<Text, List<Entry>> {
 }
 
 // The players whom a game concerns, each with a side, and whether that's the player's own team.
-fn involved(season: Season, game: Game, sides: [Evidence; 2]) -> Map<Text, (Side, Bool)> {
+fn involved(season: Season, game: Game) -> Map<Text, (Side, Bool)> {
   var players = Map<Text, (Side, Bool)>()
   for side in Side.all {
     for id in season.roster(game.fixture, side) { players[id] = (side, true) }
   }
 
   for side in Side.all {
-    sheet = sides[Int(side)].sheet else continue
+    sheet = game.sheet(side) else continue
     for id in sheet.names() {
       if season.players.has(id) and not players.has(id) { players[id] = (side, false) }
     }
   }
 
   players
+}
+
+// The sides whose sheets have to be sound: those of the team that the player is with, and any
+// other that names the player.
+fn sides_that_matter(game: Game, side: Side, id: Str) -> List<Side> {
+  Side.all.filter(each => {
+    game.fixture.team(each) == game.fixture.team(side) or (game.sheet(each)?.has(id) else false)
+  })
+}
+
+fn first_doubt(game: Game, sides: [Evidence; 2], side: Side, id: Str) -> (Side, Doubt)? {
+  for each in sides_that_matter(game, side, id) {
+    if sides[Int(each)].doubt is some(doubt) { return (each, doubt) }
+  }
+
+  none
 }
 
 fn facts_about(rules: Rules, game: Game, sides: [Evidence; 2], side: Side, id: Str) -> Facts {
@@ -66,9 +82,10 @@ fn facts_about(rules: Rules, game: Game, sides: [Evidence; 2], side: Side, id: S
   // Even a card that was overturned shows that the player was there.
   appeared = is_named or not cards.is_empty()
   booking = standing_booking(rules, cards)
-  doubt = sides[Int(side)].doubt
-  may_have_appeared = doubt?.hides_appearances() else false
-  may_have_more_cards = (doubt?.hides_cards() else false) and booking.dismissal is none
+  was_sent_off = booking.dismissal is not none
+  matter = sides_that_matter(game, side, id)
+  may_have_appeared = matter.any(each => sides[Int(each)].hides_appearances())
+  may_have_more_cards = matter.any(each => sides[Int(each)].hides_cards(was_sent_off))
 
   Facts {
     competition: game.competition,
@@ -109,7 +126,7 @@ fn Entry.beside(self, season: Season, others: [Entry]) -> Entry {
   rival =
     others.first_where(other => other.facts.appeared is none or other.facts.qualifies != false)
   if @facts.qualifies == true and rival is some(other) {
-    doubt = @doubt else Doubt.shared_kickoff(season.games[other.game].label())
+    doubt = @doubt else (@side, Doubt.shared_kickoff(season.games[other.game].label()))
     return Entry { ..self, doubt, facts: Facts { ..@facts, qualifies: none } }
   }
 

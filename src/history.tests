@@ -1,5 +1,5 @@
 import ./samples { game, player, red, reported, sample_rules, yellow }
-import ./season { Player, Status }
+import ./season { Id, Player, Report, Sheet, Status }
 import ./verdict { Verdict, decide }
 
 // Ana is the player under test. Bo and Cy fill the lineups of Rovers and United.
@@ -130,4 +130,38 @@ test "a walkover that both servers list doesn't serve twice" {
 test "a game still serves if another at that time was called off" {
   gave_way = Game { ..game(9, "Rovers", :postponed), competition: :cup }
   expect after([sent_off(2), reported(9, "Rovers", ["bo"]), gave_way]) == :clear
+}
+
+test "a guest on a sheet that's set aside isn't cleared" {
+  as_guest = reported(2, "United", ["ana"], [red("ana", "denying a goal")])
+  expect after([as_guest, Game { ..as_guest, competition: :cup }]) == :check
+}
+
+// A game on the 2nd between Ana's Rovers and these visitors.
+fn against(away: Str, home_sheet: Sheet?, away_sheet: Sheet?) -> Game {
+  var derby = game(2, "Rovers", :played, :filed(Report { home: home_sheet, away: away_sheet }))
+  derby.fixture.away = away
+  derby
+}
+
+test "a doubt about the other team's sheet applies to a player who's on it" {
+  own = Sheet { lineup: ["bo"], cards: [] }
+  (name, expected) = each<(Id, Verdict)>(("ana", :check), ("cy", :clear))
+  theirs = Sheet { lineup: [name], cards: [red("anna", "denying a goal")] }
+  expect after([against("United", own, theirs)]) == expected
+
+  history = history_of(player("ana", [(1, "Rovers")]), [against("United", own, theirs)])
+  if expected is :check {
+    expect history[0].doubt == (:away, :unregistered_card("anna"))
+  }
+}
+
+test "a red card on the other team's sheet doesn't say what a missing sheet holds" {
+  theirs = Sheet { lineup: ["cy"], cards: [red("ana", "denying a goal")] }
+  expect after([against("United", none, theirs), reported(9, "Rovers", ["bo"])]) == :check
+}
+
+test "a team that's listed as playing itself needs both sheets" {
+  sheet = Sheet { lineup: ["bo"], cards: [] }
+  expect after([each(against("Rovers", none, sheet), against("Rovers", sheet, none))]) == :check
 }

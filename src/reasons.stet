@@ -73,6 +73,6 @@ fn why_not_served(season: Season, standing: Standing, ban: Ban, at: Size) -> Tex
 
 // Why an entry's facts aren't all known.
 pub fn uncertainty(season: Season, entry: Entry) -> Text {
-  doubt = entry.doubt else return "it hasn't been played yet"
-  doubt.describe(season.games[entry.game].fixture.team(entry.side))
+  (side, doubt) = entry.doubt else return "it hasn't been played yet"
+  doubt.describe(season.games[entry.game].fixture.team(side))
 }

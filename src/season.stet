@@ -27,6 +27,10 @@ pub data Report is Json { home: Sheet?, away: Sheet? }
 
 pub fn Sheet.names(self) -> List<Id> { @lineup + @cards.map(card => card.player) }
 
+pub fn Sheet.has(self, id: Str) -> Bool {
+  @lineup.any(name => name == id) or @cards.any(card => card.player == id)
+}
+
 pub type Side = home | away
 
 pub fn Report.sheet(self, side: Side) -> read Sheet? {
@@ -83,6 +87,12 @@ pub type Filing = not_due | filed(Report) | missing(reason: Text)
 pub data Game { competition: Competition, fixture: Fixture, filing: Filing }
 
 pub fn Game.label(self) -> Text { "{@competition} {@fixture.id} on {@fixture.kickoff.date}" }
+
+// One side's sheet as it was filed, whether or not it can be trusted.
+pub fn Game.sheet(self, side: Side) -> read Sheet? {
+  :filed(report) = @filing else return none
+  report.sheet(side)
+}
 
 pub type Season {
   pub readonly players: Map<Text, Player>,  // by id
