@@ -37,9 +37,9 @@ pub data Evidence { sheet: Sheet? = none, doubt: Doubt? = none }
 
 pub fn Evidence.hides_appearances(self) -> Bool { @doubt?.hides_appearances() else false }
 
-// A sheet that's there is taken at its word about a player who was sent off.
-pub fn Evidence.hides_cards(self, was_sent_off: Bool) -> Bool {
-  (@doubt?.hides_cards() else false) and not (was_sent_off and @sheet is not none)
+// A doubtful sheet is taken at its word about a player whom it shows sent off.
+pub fn Evidence.hides_cards_of(self, id: Str) -> Bool {
+  (@doubt?.hides_cards() else false) and not (@sheet?.shows_sent_off(id) else false)
 }
 
 // `at` is the game's position in the season.

@@ -82,10 +82,9 @@ fn facts_about(rules: Rules, game: Game, sides: [Evidence; 2], side: Side, id: S
   // Even a card that was overturned shows that the player was there.
   appeared = is_named or not cards.is_empty()
   booking = standing_booking(rules, cards)
-  was_sent_off = booking.dismissal is not none
   matter = sides_that_matter(game, side, id)
   may_have_appeared = matter.any(each => sides[Int(each)].hides_appearances())
-  may_have_more_cards = matter.any(each => sides[Int(each)].hides_cards(was_sent_off))
+  may_have_more_cards = matter.any(each => sides[Int(each)].hides_cards_of(id))
 
   Facts {
     competition: game.competition,

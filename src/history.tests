@@ -156,9 +156,10 @@ test "a doubt about the other team's sheet applies to a player who's on it" {
   }
 }
 
-test "a red card on the other team's sheet doesn't say what a missing sheet holds" {
+test "a red card on the other team's sheet doesn't say what a missing or doubtful sheet holds" {
+  own = each<Sheet?>(none, Sheet { lineup: ["ana"], cards: [red("anna", "violent conduct")] })
   theirs = Sheet { lineup: ["cy"], cards: [red("ana", "denying a goal")] }
-  expect after([against("United", none, theirs), reported(9, "Rovers", ["bo"])]) == :check
+  expect after([against("United", own, theirs), reported(9, "Rovers", ["bo"])]) == :check
 }
 
 test "a team that's listed as playing itself needs both sheets" {

@@ -31,6 +31,11 @@ pub fn Sheet.has(self, id: Str) -> Bool {
   @lineup.any(name => name == id) or @cards.any(card => card.player == id)
 }
 
+pub fn Sheet.shows_sent_off(self, id: Str) -> Bool {
+  standing = @cards.filter(card => card.player == id and not card.overturned)
+  standing.size >= 2 or standing.any(card => card.color is :red)
+}
+
 pub type Side = home | away
 
 pub fn Report.sheet(self, side: Side) -> read Sheet? {
