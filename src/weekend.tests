@@ -1,8 +1,9 @@
 import random
-import ./drawn { Drawn, sound_season }
+import ./drawn { Drawn, pick, sound_season }
 import ./model { Outing, truth_of }
 import ./samples { game, january, player, red, reported, sample_rules }
 import ./season { Card, Game }
+import ./spoiled { Mishap, messy_season, spoil }
 
 fn findings_for(games: [Game]) -> Findings {
   season = Season.new([player("bo", [(1, "Rovers")]), player("ana", [(1, "Rovers")])], games)
@@ -103,4 +104,66 @@ test "with every report in, the findings are those of a plain model" (seed: u64)
       (each.player, each.ledger.bans.sum(ban => ban.games_left()))
     }) == truth.games_owed
   }
+}
+
+test "whoever is clear, told to sit out or accused was so before a report was lost" (seed: u64) {
+  var rng = random.new(seed)
+  for _ in 0..seasons_per_seed {
+    whole = messy_season(edit rng)
+    var drawn = copy whole
+    guests = spoil(edit rng, edit drawn, pick(edit rng, [Mishap.lost_report, :lost_sheet]))
+    (with_it, without) = (whole.findings(), drawn.findings())
+    expect Set.of(verdicts(drawn, without.rulings).keys())
+      == Set.of(verdicts(whole, with_it.rulings).keys())
+    for (before, after) in [
+      (with_it.rulings, without.rulings),
+      (with_it.appearances, without.appearances),
+    ] {
+      earlier = verdicts(whole, before)
+      for outing, verdict in verdicts(drawn, after) {
+        if verdict is :check or guests.any(id => id == outing.player) { continue }
+        expect (outing, earlier.get(outing)) == (outing, some(verdict))
+      }
+    }
+  }
+}
+
+test "whatever happens to the reports, an answer other than checking is the truth" (seed: u64) {
+  var rng = random.new(seed)
+  for _ in 0..seasons_per_seed {
+    var drawn = sound_season(edit rng)
+    truth = truth_of(drawn)
+    var unprotected = Set<Text>()
+    for _ in 0..=rng.below(3) {
+      for id in spoil(edit rng, edit drawn, pick(edit rng, Mishap.all)) { unprotected.add(id) }
+    }
+
+    findings = drawn.findings()
+    rulings = verdicts(drawn, findings.rulings)
+    for outing, is_barred in truth.is_barred {
+      if unprotected.has(outing.player) or rulings[outing] is :check { continue }
+      expect (outing, rulings[outing]) == (outing, verdict_for(is_barred))
+    }
+
+    for outing, verdict in verdicts(drawn, findings.appearances) {
+      if unprotected.has(outing.player) or verdict is :check { continue }
+      expect verdict is :sit_out and truth.played_banned.has(outing)
+    }
+  }
+}
+
+// The two tests above would pass on seasons in which a doubt always led to checking.
+test "spoiled seasons often give each answer to a player who has a game in doubt" {
+  var rng = random.new(1), answers = Map<Verdict, Int>()
+  for _ in 0..500 {
+    var drawn = sound_season(edit rng)
+    _ = spoil(edit rng, edit drawn, :lost_report)
+    for ruling in drawn.findings().rulings {
+      if ruling.standing.past.any(entry => entry.doubt is not none) {
+        answers.increment(ruling.verdict)
+      }
+    }
+  }
+
+  for verdict in Verdict.all { expect (answers.get(verdict) else 0) >= 30 }
 }
