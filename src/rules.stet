@@ -13,6 +13,12 @@ pub table covers(scope: Scope, competition: Competition) -> Bool {
   _       | _       => false
 }
 
+claim every scope: Scope {
+  every competition: Competition {
+    covers(scope, competition) == (scope is :both or scope.name == competition.name)
+  }
+}
+
 pub table only(competition: Competition) -> Scope {
   :league => :league
   :cup    => :cup
@@ -72,8 +78,38 @@ fn Threshold.is_reached_at(self, count: Int) -> Bool {
 // Of two penalties, the longer is the graver, and then the one that crosses competitions.
 fn Penalty.gravity(self) -> (Int, Bool) { (@games, @crosses) }
 
+// Whether a warning in this competition reaches the threshold, if it makes these totals.
+pub spec fn reaches(threshold: Threshold, league: Int, cup: Int, competition: Competition) -> Bool {
+  count = match (threshold.counted_in, competition) {
+    (:both, _) => league + cup
+    (:league, :league) => league
+    (:cup, :cup) => cup
+    else => return false
+  }
+
+  match threshold.then_every {
+    none => count == threshold.at
+    some(step) => count >= threshold.at and (count - threshold.at) % step == 0
+  }
+}
+
+// Whether a ban is longer than another, or as long and at least as wide.
+pub spec fn is_as_grave(ban: Penalty, other: Penalty) -> Bool {
+  ban.games > other.games or (ban.games == other.games and (ban.crosses or not other.crosses))
+}
+
 // Returns the gravest threshold that a warning in this competition reaches. `warnings` includes it.
 pub fn Rules.threshold_reached(self, warnings: Warnings, competition: Competition) -> Threshold? {
+  claim if result is some(chosen) {
+    @warnings.has(chosen) and reaches(chosen, warnings.league, warnings.cup, competition)
+  }
+
+  claim every threshold in @warnings {
+    if reaches(threshold, warnings.league, warnings.cup, competition) {
+      result is some(chosen) and is_as_grave(chosen.ban, threshold.ban)
+    }
+  }
+
   @warnings
     .filter(threshold => {
       covers(threshold.counted_in, competition)
@@ -87,12 +123,32 @@ pub data Dismissal { offence: Text, penalty: Penalty }
 // What one player's cards in one game come to.
 pub data Booking { is_warned: Bool = false, dismissal: Dismissal? = none }
 
+pub spec fn Booking.bans_at_least(self, penalty: Penalty) -> Bool {
+  @dismissal is some(given) and is_as_grave(given.penalty, penalty)
+}
+
 pub data UnknownOffence { offence: Text }
 
 // Judges the cards that stand against a player in one game. Two yellows are a dismissal, and don't
 // accumulate as warnings. A player is sent off only once, so only the gravest dismissal counts.
 pub fn Rules.judge(self, yellows: Size, red_offences: [Text]) -> Booking {
+  claim fails == any offence in red_offences { not @red_cards.has(offence) }
   claim if succeeds { @could_give(result) }
+  claim if succeeds { result.is_warned == (yellows == 1) }
+
+  // Two yellows, and each red card, bring at least their ban.
+  claim if succeeds and yellows >= 2 { result.bans_at_least(@two_yellows) }
+  claim if succeeds {
+    every offence in red_offences {
+      @red_cards.get(offence) is some(penalty) and result.bans_at_least(penalty)
+    }
+  }
+
+  // Nothing else brings a dismissal.
+  claim if succeeds and result.dismissal is some(given) {
+    (yellows >= 2 and given.penalty == @two_yellows)
+      or (red_offences.has(given.offence) and @red_cards.get(given.offence) == given.penalty)
+  }
 
   var dismissal: Dismissal? = if yellows >= 2 { @for_two_yellows() } else { none }
   for offence in red_offences {
