@@ -1,5 +1,8 @@
 // One player's bans, and the games that served them, when everything about each game is known.
-import ./rules { Booking, Competition, Penalty, Rules, Scope, Warnings, covers, only }
+import ./rules {
+  Booking, Competition, Penalty, Rules, Scope, Threshold, Warnings, covers, is_as_grave, only,
+  reaches,
+}
 import ./tally { Tally, owed, tally_after }
 
 // What happened to one player in one game.
@@ -49,6 +52,59 @@ pub type Ledger {
     }
   }
 
+// Whether the last of these games had a warning that reached the threshold.
+pub spec fn ends_at_threshold(events: [Event], threshold: Threshold) -> Bool {
+  last = events.last() else return false
+  last.booking.is_warned
+    and reaches(
+      threshold,
+      warnings_in(events, :league),
+      warnings_in(events, :cup),
+      last.competition,
+    )
+}
+
+pub spec fn warnings_in(events: [Event], competition: Competition) -> Int {
+  events.count(event => event.booking.is_warned and event.competition == competition)
+}
+
+// Whether the ban has the length and the scope that the rules give the card behind it.
+pub spec fn is_earned(rules: Rules, events: [Event], ban: Ban) -> Bool {
+  event = events.get(ban.shown_in) else return false
+  match ban.cause {
+    :dismissal(offence) => event.booking.dismissal is some(given)
+      and given.offence == offence
+      and ban.games == given.penalty.games
+      and ban.scope == given.penalty.scope(event.competition)
+    :warnings(_, _) => any threshold in rules.warnings {
+      ends_at_threshold(events[..ban.shown_in + 1], threshold)
+        and ban.games == threshold.ban.games
+        and ban.scope == threshold.ban.scope(event.competition)
+    }
+  }
+}
+
+// Whether a warning in this game brought a ban that's at least as grave as the penalty.
+pub spec fn has_warnings_ban(bans: [Ban], at: Int, penalty: Penalty) -> Bool {
+  any ban in bans {
+    ban.shown_in == at
+      and ban.cause is :warnings(_, _)
+      and (ban.games > penalty.games
+        or (ban.games == penalty.games and (ban.scope is :both or not penalty.crosses)))
+  }
+}
+
+// A game brings at most one ban for a warning, and then one for a dismissal.
+pub spec fn has_no_repeats(bans: [Ban]) -> Bool {
+  every a, first in bans {
+    every b, second in bans {
+      if a < b and first.shown_in == second.shown_in {
+        first.cause is :warnings(_, _) and second.cause is :dismissal(_)
+      }
+    }
+  }
+}
+
 spec fn has_ban_for(bans: [Ban], at: Int, event: Event) -> Bool {
   dismissal = event.booking.dismissal else return true
   any ban in bans {
@@ -64,6 +120,19 @@ pub fn replay(rules: Rules, events: [Event]) -> Ledger {
   // No dismissal is forgotten or shortened.
   claim every at, event in events { has_ban_for(result.bans, at, event) }
 
+  // A warning that reaches a threshold brings its ban, or a graver threshold's.
+  claim every at in 0..events.size {
+    every threshold in rules.warnings {
+      if ends_at_threshold(events[..at + 1], threshold) {
+        has_warnings_ban(result.bans, at, threshold.ban)
+      }
+    }
+  }
+
+  // Every ban comes from a dismissal or such a warning, and no card is punished twice.
+  claim every ban in result.bans { is_earned(rules, events, ban) }
+  claim has_no_repeats(result.bans)
+
   // The tally, which verdicts are based on, agrees with the ledger.
   claim if tally_after(rules, events) is some(tally) {
     tally.summarizes(result) and every next: Competition { tally.bars(next) == result.bars(next) }
@@ -72,6 +141,18 @@ pub fn replay(rules: Rules, events: [Event]) -> Ledger {
   var ledger = Ledger {}
   for at, event in events {
     invariant ledger.events == events[..at]
+    invariant ledger.warnings.league == warnings_in(events[..at], :league)
+    invariant ledger.warnings.cup == warnings_in(events[..at], :cup)
+    invariant every ban in ledger.bans { is_earned(rules, events, ban) }
+    invariant has_no_repeats(ledger.bans)
+    invariant every game in 0..at {
+      every threshold in rules.warnings {
+        if ends_at_threshold(events[..game + 1], threshold) {
+          has_warnings_ban(ledger.bans, game, threshold.ban)
+        }
+      }
+    }
+
     invariant if tally_after(rules, events[..at]) is some(tally) { tally.summarizes(ledger) }
 
     ledger.record(rules, event)
@@ -95,10 +176,26 @@ pub fn Ledger.was_barred_from(self, game: Size) -> Bool {
 
 // Adds the player's next game.
 fn Ledger.record(edit self, rules: Rules, event: Event) {
+  proved require @warnings.league == warnings_in(@events, :league)
+  proved require @warnings.cup == warnings_in(@events, :cup)
   claim @events == old @events + [event]
+  claim @warnings.league == warnings_in(@events, :league)
+  claim @warnings.cup == warnings_in(@events, :cup)
+  claim every threshold in rules.warnings {
+    if ends_at_threshold(@events, threshold) {
+      has_warnings_ban(@bans, (old @events).size, threshold.ban)
+    }
+  }
+
+  claim every at in (old @bans).size..@bans.size {
+    @bans[at].shown_in == (old @events).size and is_earned(rules, @events, @bans[at])
+  }
+
+  claim if has_no_repeats(old @bans) { has_no_repeats(@bans) }
   claim has_ban_for(@bans, (old @events).size, event)
   claim @bans.size >= (old @bans).size and every at, ban in old @bans {
     @bans[at].shown_in == ban.shown_in
+      and @bans[at].cause == ban.cause
       and @bans[at].games == ban.games
       and @bans[at].scope == ban.scope
   }
@@ -111,23 +208,42 @@ fn Ledger.record(edit self, rules: Rules, event: Event) {
 
   game = @events.size
   @events.push(event)
-  if event.qualifies
-      and not event.appeared
-      and next_to_serve(@bans, event.competition) is some(at) {
-    @bans[at].served_by.push(game)
-  }
+  if event.qualifies and not event.appeared { serve(edit @bans, game, event.competition) }
 
   if event.booking.is_warned {
     @warnings = @warnings.plus_one(event.competition)
     if rules.threshold_reached(@warnings, event.competition) is some(threshold) {
       cause = Cause.warnings(@warnings.count(threshold.counted_in), threshold.counted_in)
-      @bans.push(new_ban(cause, game, event.competition, threshold.ban))
+      impose(edit @bans, new_ban(cause, game, event.competition, threshold.ban))
     }
   }
 
   if event.booking.dismissal is some(dismissal) {
-    @bans.push(new_ban(:dismissal(dismissal.offence), game, event.competition, dismissal.penalty))
+    cause = Cause.dismissal(dismissal.offence)
+    impose(edit @bans, new_ban(cause, game, event.competition, dismissal.penalty))
   }
+}
+
+fn serve(edit bans: List<Ban>, game: Size, competition: Competition) {
+  proved require every ban in bans { ban.served_by.size <= ban.games }
+  spec own = only(competition)
+  claim every scope: Scope {
+    is_served =
+      owed(old bans, scope) > 0 and (scope == own or (scope is :both and owed(old bans, own) == 0))
+    owed(bans, scope) == owed(old bans, scope) - if is_served { 1 } else { 0 }
+  }
+
+  if next_to_serve(bans, competition) is some(at) { bans[at].served_by.push(game) }
+}
+
+fn impose(edit bans: List<Ban>, take ban: Ban) {
+  claim bans == old bans + [ban]
+  claim every scope: Scope {
+    owed(bans, scope)
+      == owed(old bans, scope) + if scope == ban.scope { ban.games - ban.served_by.size } else { 0 }
+  }
+
+  bans.push(ban)
 }
 
 fn new_ban(cause: Cause, game: Size, competition: Competition, penalty: Penalty) -> Ban {
