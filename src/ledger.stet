@@ -1,4 +1,6 @@
 // One player's bans, and the games that served them, when everything about each game is known.
+part proofs/ledger
+
 import ./rules {
   Booking, Competition, Penalty, Rules, Scope, Threshold, Warnings, covers, is_as_grave, only,
   reaches,
@@ -52,68 +54,6 @@ pub type Ledger {
     }
   }
 
-// Whether the last of these games had a warning that reached the threshold.
-pub spec fn ends_at_threshold(events: [Event], threshold: Threshold) -> Bool {
-  last = events.last() else return false
-  last.booking.is_warned
-    and reaches(
-      threshold,
-      warnings_in(events, :league),
-      warnings_in(events, :cup),
-      last.competition,
-    )
-}
-
-pub spec fn warnings_in(events: [Event], competition: Competition) -> Int {
-  events.count(event => event.booking.is_warned and event.competition == competition)
-}
-
-// Whether the ban has the length and the scope that the rules give the card behind it.
-pub spec fn is_earned(rules: Rules, events: [Event], ban: Ban) -> Bool {
-  event = events.get(ban.shown_in) else return false
-  match ban.cause {
-    :dismissal(offence) => event.booking.dismissal is some(given)
-      and given.offence == offence
-      and ban.games == given.penalty.games
-      and ban.scope == given.penalty.scope(event.competition)
-    :warnings(_, _) => any threshold in rules.warnings {
-      ends_at_threshold(events[..ban.shown_in + 1], threshold)
-        and ban.games == threshold.ban.games
-        and ban.scope == threshold.ban.scope(event.competition)
-    }
-  }
-}
-
-// Whether a warning in this game brought a ban that's at least as grave as the penalty.
-pub spec fn has_warnings_ban(bans: [Ban], at: Int, penalty: Penalty) -> Bool {
-  any ban in bans {
-    ban.shown_in == at
-      and ban.cause is :warnings(_, _)
-      and (ban.games > penalty.games
-        or (ban.games == penalty.games and (ban.scope is :both or not penalty.crosses)))
-  }
-}
-
-// A game brings at most one ban for a warning, and then one for a dismissal.
-pub spec fn has_no_repeats(bans: [Ban]) -> Bool {
-  every a, first in bans {
-    every b, second in bans {
-      if a < b and first.shown_in == second.shown_in {
-        first.cause is :warnings(_, _) and second.cause is :dismissal(_)
-      }
-    }
-  }
-}
-
-spec fn has_ban_for(bans: [Ban], at: Int, event: Event) -> Bool {
-  dismissal = event.booking.dismissal else return true
-  any ban in bans {
-    ban.shown_in == at
-      and ban.games == dismissal.penalty.games
-      and ban.scope == dismissal.penalty.scope(event.competition)
-  }
-}
-
 pub fn replay(rules: Rules, events: [Event]) -> Ledger {
   claim result.events == events
 
@@ -138,6 +78,20 @@ pub fn replay(rules: Rules, events: [Event]) -> Ledger {
     tally.summarizes(result) and every next: Competition { tally.bars(next) == result.bars(next) }
   }
 
+  // Looking back at a game gives the answer that the tally gave just before it.
+  claim every at, event in events {
+    if tally_after(rules, events[..at]) is some(tally) {
+      was_barred(result.bans, at, event.competition) == tally.bars(event.competition)
+    }
+  }
+
+  // A suspended player who stays out of a game that qualifies has served it.
+  claim every at, event in events {
+    if event.qualifies and not event.appeared and was_barred(result.bans, at, event.competition) {
+      is_served(result.bans, at)
+    }
+  }
+
   var ledger = Ledger {}
   for at, event in events {
     invariant ledger.events == events[..at]
@@ -153,20 +107,40 @@ pub fn replay(rules: Rules, events: [Event]) -> Ledger {
       }
     }
 
+    invariant every game in 0..at {
+      if tally_after(rules, events[..game]) is some(tally) {
+        was_barred(ledger.bans, game, events[game].competition)
+          == tally.bars(events[game].competition)
+      }
+    }
+
+    invariant every game in 0..at {
+      then = events[game]
+      if then.qualifies and not then.appeared and was_barred(ledger.bans, game, then.competition) {
+        is_served(ledger.bans, game)
+      }
+    }
+
     invariant if tally_after(rules, events[..at]) is some(tally) { tally.summarizes(ledger) }
 
+    proof tally_bars_alike(ledger)
     ledger.record(rules, event)
   }
 
+  proof tally_bars_alike(ledger)
   ledger
 }
 
 pub fn Ledger.bars(self, competition: Competition) -> Bool {
+  claim result == was_barred(@bans, @events.size, competition)
+
   @bans.any(ban => ban.bars(competition))
 }
 
 // Whether a ban that covers this game was still unfinished when it kicked off.
 pub fn Ledger.was_barred_from(self, game: Size) -> Bool {
+  claim if game < @events.size { result == was_barred(@bans, game, @events[game].competition) }
+
   @bans.any(ban => {
     ban.shown_in < game
       and covers(ban.scope, @events[game].competition)
@@ -198,6 +172,21 @@ fn Ledger.record(edit self, rules: Rules, event: Event) {
       and @bans[at].cause == ban.cause
       and @bans[at].games == ban.games
       and @bans[at].scope == ban.scope
+  }
+
+  // What was so of the earlier games stays so.
+  claim every game in 0..=(old @events).size {
+    every competition: Competition {
+      was_barred(@bans, game, competition) == was_barred(old @bans, game, competition)
+    }
+  }
+
+  claim every game in 0..(old @events).size {
+    if is_served(old @bans, game) { is_served(@bans, game) }
+  }
+
+  claim if event.qualifies and not event.appeared and (old self).bars(event.competition) {
+    is_served(@bans, (old @events).size)
   }
 
   claim every tally: Tally {
@@ -262,4 +251,81 @@ fn next_to_serve(bans: [Ban], competition: Competition) -> Size? {
 
   bans.find_where(ban => ban.bars(competition) and ban.scope is not :both)
     else bans.find_where(ban => ban.bars(competition))
+}
+
+// ## Terms for the claims
+
+// Whether the last of these games had a warning that reached the threshold.
+spec fn ends_at_threshold(events: [Event], threshold: Threshold) -> Bool {
+  last = events.last() else return false
+  last.booking.is_warned
+    and reaches(
+      threshold,
+      warnings_in(events, :league),
+      warnings_in(events, :cup),
+      last.competition,
+    )
+}
+
+spec fn warnings_in(events: [Event], competition: Competition) -> Int {
+  events.count(event => event.booking.is_warned and event.competition == competition)
+}
+
+// Whether the ban has the length and the scope that the rules give the card behind it.
+spec fn is_earned(rules: Rules, events: [Event], ban: Ban) -> Bool {
+  event = events.get(ban.shown_in) else return false
+  match ban.cause {
+    :dismissal(offence) => event.booking.dismissal is some(given)
+      and given.offence == offence
+      and ban.games == given.penalty.games
+      and ban.scope == given.penalty.scope(event.competition)
+    :warnings(_, _) => any threshold in rules.warnings {
+      ends_at_threshold(events[..ban.shown_in + 1], threshold)
+        and ban.games == threshold.ban.games
+        and ban.scope == threshold.ban.scope(event.competition)
+    }
+  }
+}
+
+// Whether a warning in this game brought a ban that's at least as grave as the penalty.
+spec fn has_warnings_ban(bans: [Ban], at: Int, penalty: Penalty) -> Bool {
+  any ban in bans {
+    ban.shown_in == at
+      and ban.cause is :warnings(_, _)
+      and (ban.games > penalty.games
+        or (ban.games == penalty.games and (ban.scope is :both or not penalty.crosses)))
+  }
+}
+
+// A game brings at most one ban for a warning, and then one for a dismissal.
+spec fn has_no_repeats(bans: [Ban]) -> Bool {
+  every a, first in bans {
+    every b, second in bans {
+      if a < b and first.shown_in == second.shown_in {
+        first.cause is :warnings(_, _) and second.cause is :dismissal(_)
+      }
+    }
+  }
+}
+
+// Whether a ban that covers the competition had games left just before this one.
+pub spec fn was_barred(bans: [Ban], game: Int, competition: Competition) -> Bool {
+  any ban in bans { was_unfinished(ban, game) and covers(ban.scope, competition) }
+}
+
+spec fn was_unfinished(ban: Ban, game: Int) -> Bool {
+  ban.shown_in < game and ban.served_by.count(served => served < game) < ban.games
+}
+
+spec fn is_served(bans: [Ban], game: Size) -> Bool {
+  any ban in bans { ban.served_by.has(game) }
+}
+
+spec fn has_ban_for(bans: [Ban], at: Int, event: Event) -> Bool {
+  dismissal = event.booking.dismissal else return true
+  any ban in bans {
+    ban.shown_in == at
+      and ban.games == dismissal.penalty.games
+      and ban.scope == dismissal.penalty.scope(event.competition)
+  }
 }

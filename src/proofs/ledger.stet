@@ -1,0 +1,21 @@
+// Why a tally and the ledger that it summarizes bar a player from the same games.
+part of ledger
+
+proof fn tally_bars_alike(ledger: Ledger) {
+  claim every tally: Tally {
+    every competition: Competition {
+      if tally.summarizes(ledger) {
+        tally.bars(competition) == was_barred(ledger.bans, ledger.events.size, competition)
+      }
+    }
+  }
+
+  prove every ban in ledger.bans {
+    was_unfinished(ban, ledger.events.size) == (ban.served_by.size < ban.games)
+  }
+
+  prove every scope: Scope {
+    (owed(ledger.bans, scope) > 0)
+      == any ban in ledger.bans { ban.scope == scope and ban.served_by.size < ban.games }
+  }
+}
