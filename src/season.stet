@@ -10,8 +10,26 @@ pub type Id = Text where not it.is_blank(), "can't be blank"
 pub data Registration { from: Date, team: Id? }
 pub data Player is Json { id: Id, name: Text, registrations: List<Registration> }
 
+// Whether this registration has begun, and no other has replaced it.
+spec fn is_in_force(registrations: [Registration], at: Int, date: Date) -> Bool {
+  this = registrations.get(at) else return false
+  this.from <= date and every position, other in registrations {
+    if other.from <= date {
+      other.from < this.from or (other.from == this.from and position <= at)
+    }
+  }
+}
+
 // Of two registrations with the same date, the one that's listed later wins.
 pub fn Player.team_on(self, date: Date) -> Text? {
+  claim every at, registration in @registrations {
+    if is_in_force(@registrations, at, date) { result == registration.team }
+  }
+
+  claim if result is some(team) {
+    any registration in @registrations { registration.from <= date and registration.team == team }
+  }
+
   begun = @registrations.filter(registration => registration.from <= date)
   (try begun.sorted_by(registration => registration.from).last()).team
 }
@@ -77,6 +95,15 @@ pub fn qualifies(rules: Rules, status: Status, side: Side) -> Bool? {
   claim if status is :postponed | :cancelled { result == false }
   claim if (status, side) is (:home_no_show, :home) | (:away_no_show, :away) { result == false }
 
+  // A finished game always qualifies, and the rules decide the rest.
+  claim if status is :played { result == true }
+  claim if status is :abandoned { result == rules.abandoned_games_serve }
+  claim if (status, side) is (:home_no_show, :away) | (:away_no_show, :home) {
+    result == rules.walkovers_serve
+  }
+
+  claim (result is none) == (status is :scheduled)
+
   match status {
     :scheduled => none
     :played => true
@@ -104,11 +131,53 @@ pub type Season {
   pub readonly games: List<Game>,           // in order of kickoff
   ever_registered: Map<Text, Set<Text>>,    // each team's players, past and present
 }
+  claim every earlier in 0..@games.size {
+    every later in earlier..@games.size {
+      @games[earlier].fixture.start() <= @games[later].fixture.start()
+    }
+  }
+  claim every id, player in @players { is_listed(@ever_registered, id, player.registrations) }
+  claim every _, ids in @ever_registered {
+    every id in ids { @players.has(id) }
+  }
+
+spec fn is_listed(by_team: Map<Text, Set<Text>>, id: Str, registrations: [Registration]) -> Bool {
+  every registration in registrations {
+    if registration.team is some(team) { by_team.get(team) is some(ids) and ids.has(id) }
+  }
+}
 
 pub fn Season.new(players: [Player], games: [Game]) -> Season {
+  claim is_permutation(result.games, games)
+  claim every player in players { result.players.has(player.id) }
+  claim every id, player in result.players { player.id == id and players.has(player) }
+
   var ever_registered = Map<Text, Set<Text>>()
-  for player in players.sorted_by(player => (player.name[..], player.id[..])) {
-    for registration in player.registrations {
+  by_name = players.sorted_by(player => (player.name[..], player.id[..]))
+  for at, player in by_name {
+    invariant every _, ids in ever_registered {
+      every id in ids {
+        any each in players { each.id == id }
+      }
+    }
+
+    invariant every done in by_name[..at] {
+      is_listed(ever_registered, done.id, done.registrations)
+    }
+
+    for position, registration in player.registrations {
+      invariant every _, ids in ever_registered {
+        every id in ids {
+          any each in players { each.id == id }
+        }
+      }
+
+      invariant every done in by_name[..at] {
+        is_listed(ever_registered, done.id, done.registrations)
+      }
+
+      invariant is_listed(ever_registered, player.id, player.registrations[..position])
+
       team = registration.team else continue
       ever_registered.get_or_insert(team, Set()).add(player.id)
     }
@@ -126,9 +195,21 @@ pub fn Season.new(players: [Player], games: [Game]) -> Season {
 // False for a team from outside the league, such as a guest in the cup.
 pub fn Season.knows_team(self, team: Str) -> Bool { @ever_registered.has(team) }
 
+// Whether a registered player belongs to one side of a game on its day.
+pub spec fn Season.is_member(self, id: Str, fixture: Fixture, side: Side) -> Bool {
+  @players.get(id) is some(player) and player.team_on(fixture.kickoff.date) == fixture.team(side)
+}
+
 // The ids of the players who belong to one side of a game on its day, in order of name.
 pub fn Season.roster(self, fixture: Fixture, side: Side) -> List<Text> {
+  claim every id: Text { result.has(id) == @is_member(id, fixture, side) }
+
   team = fixture.team(side)
+  prove every id: Text {
+    if @is_member(id, fixture, side) { @ever_registered.get(team) is some(ids) and ids.has(id) }
+  }
+
   ids = @ever_registered.get(team) else return []
+  prove every id in ids { ids.keys().has(id) }
   ids.keys().filter(id => @players[id].team_on(fixture.kickoff.date) == team)
 }
