@@ -42,8 +42,48 @@ pub fn Evidence.hides_cards_of(self, id: Str) -> Bool {
   (@doubt?.hides_cards() else false) and not (@sheet?.shows_sent_off(id) else false)
 }
 
+// Whether the team has another game at this one's kickoff, for which a report is due.
+pub spec fn is_double_booked(season: Season, at: Int, team: Str) -> Bool {
+  this = season.games.get(at) else return false
+  any other, game in season.games {
+    other != at
+      and game.fixture.kickoff == this.fixture.kickoff
+      and (game.fixture.home == team or game.fixture.away == team)
+      and game.filing is not :not_due
+  }
+}
+
+// One side's sheet, unless it's missing or counts as missing.
+pub spec fn usable_sheet(season: Season, at: Int, side: Side) -> Sheet? {
+  game = try season.games.get(at)
+  :filed(report) = game.filing else return none
+  if is_double_booked(season, at, game.fixture.team(side)) { return none }
+  if side is :home { report.home } else { report.away }
+}
+
+// Whether every card that one side got in a game is on file, under its player's id.
+pub spec fn shows_all_cards(season: Season, at: Int, side: Side) -> Bool {
+  game = season.games.get(at) else return false
+  if game.filing is :not_due { return true }
+  sheet = usable_sheet(season, at, side) else return false
+  sheet.lineup.size > 0
+    and every card in sheet.cards { card.overturned or season.players.has(card.player) }
+}
+
+// Whether everyone who appeared for one side is on file too.
+pub spec fn shows_all_players(season: Season, at: Int, side: Side) -> Bool {
+  if not shows_all_cards(season, at, side) { return false }
+  sheet = usable_sheet(season, at, side) else return true
+  every id in sheet.lineup { season.players.has(id) }
+}
+
 // `at` is the game's position in the season.
 pub fn evidence(season: Season, at: Size, side: Side) -> Evidence {
+  claim result.sheet == usable_sheet(season, at, side)
+  claim result.hides_appearances() == not shows_all_players(season, at, side)
+  claim (result.doubt is some(doubt) and doubt.hides_cards())
+    == not shows_all_cards(season, at, side)
+
   game = season.games[at]
   report = match game.filing {
     :not_due => return Evidence {}
@@ -78,6 +118,8 @@ fn doubt_about(season: Season, game: Game, sheet: Sheet) -> Doubt? {
 // Another game that has the team playing at the same time as this one. Its report may be missing,
 // or else losing it would make this one's look trustworthy.
 fn simultaneous_game(season: Season, at: Size, team: Str) -> Game? {
+  claim (result is not none) == is_double_booked(season, at, team)
+
   start = season.games[at].fixture.start()
   first = season.games.partition_point(game => game.fixture.start() < start)
   for other in first..season.games.size {

@@ -86,6 +86,9 @@ pub fn Fixture.start(self) -> (Date, time.TimeOfDay) { (@kickoff.date, @kickoff.
 
 // A fixture that's still marked as scheduled after its kickoff may well have been played.
 pub fn Fixture.is_report_due(self, now: LocalTime) -> Bool {
+  claim if @status is :played | :abandoned { result }
+  claim if @status is :scheduled and @kickoff.date < now.date { result }
+
   @status is :played | :abandoned or (@status is :scheduled and @start() < (now.date, now.time))
 }
 

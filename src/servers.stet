@@ -20,6 +20,8 @@ pub fn Server.new(competition: Competition, url: Url, take auth: web.Auth?) -> S
 pub data Unavailable { message: Text }
 
 pub fn Server.players(self) -> List<Player> {
+  claim if succeeds { result.all_distinct(player => Text(player.id)) }
+
   players = @api.get_json<List<Player>>("/players") catch e {
     fail @unavailable("players", e.operator_message())
   }
@@ -31,8 +33,9 @@ pub fn Server.players(self) -> List<Player> {
   players
 }
 
-// Returns the games up to and including `last_day`, each with its report if one is due.
-pub fn Server.games(self, now: LocalTime, last_day: Date) -> List<Game> {
+fn Server.fixtures(self) -> List<Fixture> {
+  claim if succeeds { result.all_distinct(fixture => Text(fixture.id)) }
+
   fixtures = @api.get_json<List<Fixture>>("/fixtures") catch e {
     fail @unavailable("fixtures", e.operator_message())
   }
@@ -41,7 +44,26 @@ pub fn Server.games(self, now: LocalTime, last_day: Date) -> List<Game> {
     fail @unavailable("fixtures", "{id} is listed twice")
   }
 
-  wanted = fixtures.filter(fixture => fixture.kickoff.date <= last_day)
+  fixtures
+}
+
+// Returns the games up to and including `last_day`, each with its report if one is due.
+pub fn Server.games(self, now: LocalTime, last_day: Date) -> List<Game> {
+  claim if succeeds {
+    any Server.fixtures returned listed {
+      result.map(game => game.fixture) == listed.filter(fixture => fixture.kickoff.date <= last_day)
+    }
+  }
+
+  // A report that's due never passes for one that isn't, however its call ends.
+  claim if succeeds {
+    every game in result {
+      game.competition == @competition
+        and (game.filing is :not_due) == not game.fixture.is_report_due(now)
+    }
+  }
+
+  wanted = @fixtures().filter(fixture => fixture.kickoff.date <= last_day)
   due = wanted.filter(fixture => fixture.is_report_due(now))
   filings = @reports(due.map(fixture => Text(fixture.id)))
   wanted.map(fixture => {
@@ -52,6 +74,9 @@ pub fn Server.games(self, now: LocalTime, last_day: Date) -> List<Game> {
 // Stops asking once a whole batch has timed out, so that a server that has hung doesn't cost a wait
 // for every report of the season.
 fn Server.reports(self, ids: [Text]) -> Map<Text, Filing> {
+  claim every id: Text { result.has(id) == ids.has(id) }
+  claim every _, filing in result { filing is not :not_due }
+
   var filings = Map.of(ids, id => (id, Filing.missing(no_answer)))
   for batch in ids.chunks(max_calls_at_once) {
     answers = tasks.map(batch, id => @report(id))
@@ -64,6 +89,8 @@ fn Server.reports(self, ids: [Text]) -> Map<Text, Filing> {
 
 // A report that can't be fetched or read is as good as missing.
 fn Server.report(self, id: Str) -> Filing {
+  claim result is not :not_due
+
   report = @api.get_json<Report>("/reports/{id}") catch e {
     return :missing(match e.cause {
       :missing => "no report has been filed"
@@ -80,6 +107,8 @@ fn Server.unavailable(self, list: Str, reason: Str) -> Unavailable {
 }
 
 fn repeated(ids: [Text]) -> Text? {
+  claim (result is none) == ids.all_distinct(id => id)
+
   var seen = Set<Text>()
   for id in ids {
     if not seen.add(id) { return id }
