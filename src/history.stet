@@ -96,11 +96,25 @@ fn facts_about(rules: Rules, game: Game, sides: [Evidence; 2], side: Side, id: S
 
 fn standing_booking(rules: Rules, cards: [Card]) -> Booking {
   claim if cards.all(card => card.overturned) { succeeds and result == Booking {} }
+  claim fails == any card in cards { is_standing_red(card) and not is_ruled(rules, card) }
+  claim if succeeds { comes_to(rules, cards, result) }
 
-  standing = cards.filter(card => not card.overturned)
-  reds = standing.filter(card => card.color is :red)
+  reds = cards.filter(card => card.color is :red and not card.overturned)
   offences = reds.map(card => card.offence else panic("a red card has an offence"))
-  rules.judge(standing.size - reds.size, offences)
+  yellows = cards.count(card => card.color is :yellow and not card.overturned)
+  prove every offence in offences {
+    any card in cards { is_standing_red(card) and card.offence == offence }
+  }
+
+  rules.judge(yellows, offences)
+}
+
+// An overturned card makes no difference to what the player's other cards come to.
+pub proof fn overturned_card_is_ignored(rules: Rules, others: [Card], all: [Card], at: Size) {
+  require at < all.size, all[at].overturned, others == all.without(at)
+  claim if standing_booking(rules, others) returns booking {
+    standing_booking(rules, all) == booking
+  }
 }
 
 fn discount_shared_kickoffs(season: Season, history: [Entry]) -> List<Entry> {
@@ -130,4 +144,36 @@ fn Entry.beside(self, season: Season, others: [Entry]) -> Entry {
   }
 
   self
+}
+
+// ## Terms for the claims
+
+spec fn is_standing_red(card: Card) -> Bool { card.color is :red and not card.overturned }
+
+spec fn is_ruled(rules: Rules, card: Card) -> Bool {
+  card.offence is some(offence) and rules.red_cards.has(offence)
+}
+
+// Whether the booking is the gravest that the cards which stand call for, and no more.
+spec fn comes_to(rules: Rules, cards: [Card], booking: Booking) -> Bool {
+  yellows = cards.count(card => card.color is :yellow and not card.overturned)
+  is_enough = (yellows < 2 or booking.bans_at_least(rules.two_yellows)) and every card in cards {
+    if is_standing_red(card) {
+      card.offence is some(offence)
+        and rules.red_cards.get(offence) is some(penalty)
+        and booking.bans_at_least(penalty)
+    }
+  }
+
+  is_deserved = if booking.dismissal is some(given) {
+    (yellows >= 2 and given.penalty == rules.two_yellows) or any card in cards {
+      is_standing_red(card)
+        and card.offence == given.offence
+        and rules.red_cards.get(given.offence) == given.penalty
+    }
+  } else {
+    true
+  }
+
+  booking.is_warned == (yellows == 1) and is_enough and is_deserved
 }
