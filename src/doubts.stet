@@ -77,12 +77,17 @@ pub spec fn shows_all_players(season: Season, at: Int, side: Side) -> Bool {
   every id in sheet.lineup { season.players.has(id) }
 }
 
+// Whether this has the side's sheet, and is in doubt just where the sheet falls short.
+pub spec fn is_evidence(season: Season, at: Int, side: Side, found: Evidence) -> Bool {
+  found.sheet == usable_sheet(season, at, side)
+    and found.hides_appearances() == not shows_all_players(season, at, side)
+    and (found.doubt is some(doubt) and doubt.hides_cards())
+      == not shows_all_cards(season, at, side)
+}
+
 // `at` is the game's position in the season.
 pub fn evidence(season: Season, at: Size, side: Side) -> Evidence {
-  claim result.sheet == usable_sheet(season, at, side)
-  claim result.hides_appearances() == not shows_all_players(season, at, side)
-  claim (result.doubt is some(doubt) and doubt.hides_cards())
-    == not shows_all_cards(season, at, side)
+  claim is_evidence(season, at, side, result)
 
   game = season.games[at]
   report = match game.filing {

@@ -1,7 +1,9 @@
 // Follows each player through the season, from team to team.
-import ./doubts { Doubt, Evidence, evidence }
+import ./doubts {
+  Doubt, Evidence, evidence, is_evidence, shows_all_cards, shows_all_players, usable_sheet,
+}
 import ./rules { Booking, Rules }
-import ./season { Card, Game, Season, Side, qualifies }
+import ./season { Card, Game, Season, Sheet, Side, qualifies }
 import ./verdict { Facts }
 
 // One game of a player's. `game` is its position in the season.
@@ -24,13 +26,11 @@ pub fn histories(rules: Rules, season: Season) -> Map<Text, List<Entry>> {
   for at, game in season.games {
     sides = [evidence(season, at, :home), evidence(season, at, :away)]
     for id, (side, is_own_team) in involved(season, game) {
-      var facts = facts_about(rules, game, sides, side, id) catch e {
+      entry = entry_for(rules, season, at, sides, id, side, is_own_team) catch e {
         fail UnruledCard { offence: e.offence, game: game.label() }
       }
 
-      if not is_own_team { facts.qualifies = false }
-      doubt = if facts.is_certain() { none } else { first_doubt(game, sides, side, id) }
-      by_player.get_or_insert(id, []).push(Entry { game: at, side, is_own_team, facts, doubt })
+      by_player.get_or_insert(id, []).push(entry)
     }
   }
 
@@ -40,58 +40,101 @@ pub fn histories(rules: Rules, season: Season) -> Map<Text, List<Entry>> {
 
 // The players whom a game concerns, each with a side, and whether that's the player's own team.
 fn involved(season: Season, game: Game) -> Map<Text, (Side, Bool)> {
+  claim every id: Text { result.has(id) == concerns(season, game, id) }
+  claim every id, place in result { is_placed(season, game, id, place.0, place.1) }
+
   var players = Map<Text, (Side, Bool)>()
-  for side in Side.all {
-    for id in season.roster(game.fixture, side) { players[id] = (side, true) }
-  }
-
-  for side in Side.all {
-    sheet = game.sheet(side) else continue
-    for id in sheet.names() {
-      if season.players.has(id) and not players.has(id) { players[id] = (side, false) }
-    }
-  }
-
+  add_new(edit players, season.roster(game.fixture, :home), (:home, true))
+  add_new(edit players, season.roster(game.fixture, :away), (:away, true))
+  add_new(edit players, registered_on(season, game.sheet(:home)), (:home, false))
+  add_new(edit players, registered_on(season, game.sheet(:away)), (:away, false))
   players
 }
 
-// The sides whose sheets have to be sound: those of the team that the player is with, and any
-// other that names the player.
-fn sides_that_matter(game: Game, side: Side, id: Str) -> List<Side> {
-  Side.all.filter(each => {
-    game.fixture.team(each) == game.fixture.team(side) or (game.sheet(each)?.has(id) else false)
-  })
+fn add_new(edit players: Map<Text, (Side, Bool)>, ids: [Text], place: (Side, Bool)) {
+  claim every id: Text {
+    if ids.has(id) and not (old players).has(id) {
+      players.get(id) == place
+    } else {
+      players.get(id) == (old players).get(id)
+    }
+  }
+
+  for id in ids {
+    if not players.has(id) { players[id] = place }
+  }
 }
 
-fn first_doubt(game: Game, sides: [Evidence; 2], side: Side, id: Str) -> (Side, Doubt)? {
-  for each in sides_that_matter(game, side, id) {
-    if sides[Int(each)].doubt is some(doubt) { return (each, doubt) }
+fn registered_on(season: Season, sheet: Sheet?) -> List<Text> {
+  claim every id: Text {
+    result.has(id) == (season.players.has(id) and names(sheet, id))
+  }
+
+  filed = sheet else return []
+  filed.names().map(id => Text(id)).filter(id => season.players.has(id))
+}
+
+fn entry_for(
+  rules: Rules,
+  season: Season,
+  at: Size,
+  sides: [Evidence; 2],
+  id: Str,
+  side: Side,
+  is_own_team: Bool,
+) -> Entry {
+  proved require at < season.games.size
+  proved require is_evidence(season, at, :home, sides[0])
+    and is_evidence(season, at, :away, sides[1])
+  proved require is_placed(season, season.games[at], id, side, is_own_team)
+  claim if succeeds { result.game == at and is_faithful(rules, season, id, result) }
+  claim if succeeds { result.facts.qualifies == by_status(rules, season, result) }
+
+  // The sheets that have to be sound are those of the player's team, and any that names the player.
+  game = season.games[at]
+  matter = Side.all.filter(each => {
+    (is_own_team and game.fixture.team(each) == game.fixture.team(side))
+      or (game.sheet(each)?.has(id) else false)
+  })
+
+  prove every each: Side { matter.has(each) == is_with(season, game, each, id) }
+  var facts = facts_about(rules, game, sides, matter, id)
+  facts.qualifies = if is_own_team { qualifies(rules, game.fixture.status, side) } else { false }
+  doubt = if facts.is_certain() { none } else { first_doubt(sides, matter) }
+  Entry { game: at, side, is_own_team, facts, doubt }
+}
+
+fn first_doubt(sides: [Evidence; 2], matter: [Side]) -> (Side, Doubt)? {
+  for side in matter {
+    if sides[Int(side)].doubt is some(doubt) { return (side, doubt) }
   }
 
   none
 }
 
-fn facts_about(rules: Rules, game: Game, sides: [Evidence; 2], side: Side, id: Str) -> Facts {
-  var is_named = false, cards = List<Card>()
-  for each in sides {
-    sheet = each.sheet else continue
-    if sheet.lineup.any(name => name == id) { is_named = true }
-    cards.append(sheet.cards.filter(card => card.player == id))
-  }
+// What the sheets show of a player, which leaves open whether the game qualifies.
+fn facts_about(rules: Rules, game: Game, sides: [Evidence; 2], matter: [Side], id: Str) -> Facts {
+  cards = cards_on(sides[0].sheet, id) + cards_on(sides[1].sheet, id)
+  booking = standing_booking(rules, cards)
 
   // Even a card that was overturned shows that the player was there.
-  appeared = is_named or not cards.is_empty()
-  booking = standing_booking(rules, cards)
-  matter = sides_that_matter(game, side, id)
-  may_have_appeared = matter.any(each => sides[Int(each)].hides_appearances())
-  may_have_more_cards = matter.any(each => sides[Int(each)].hides_cards_of(id))
+  appeared = sides.any(each => each.sheet?.has(id) else false)
+  may_have_appeared = matter.any(side => sides[Int(side)].hides_appearances())
+  may_have_more_cards = matter.any(side => sides[Int(side)].hides_cards_of(id))
 
   Facts {
     competition: game.competition,
-    qualifies: qualifies(rules, game.fixture.status, side),
+    qualifies: none,
     appeared: if appeared or not may_have_appeared { appeared } else { none },
     booking: if may_have_more_cards { none } else { booking },
   }
+}
+
+fn cards_on(sheet: Sheet?, id: Str) -> List<Card> {
+  claim result == shown_to(id, sheet)
+
+  filed = sheet else return []
+  filed.cards.filter(card => card.player == id)
 }
 
 fn standing_booking(rules: Rules, cards: [Card]) -> Booking {
@@ -147,6 +190,75 @@ fn Entry.beside(self, season: Season, others: [Entry]) -> Entry {
 }
 
 // ## Terms for the claims
+
+spec fn names(sheet: Sheet?, id: Str) -> Bool {
+  filed = sheet else return false
+  any name in filed.lineup { name == id } or any card in filed.cards { card.player == id }
+}
+
+spec fn shown_to(id: Str, sheet: Sheet?) -> [Card] {
+  filed = sheet else return []
+  filed.cards.filter(card => card.player == id)
+}
+
+// Whether the player belongs to this side on the day, or is on its sheet.
+spec fn is_with(season: Season, game: Game, side: Side, id: Str) -> Bool {
+  season.is_member(id, game.fixture, side)
+    or (game.filing is :filed(report)
+      and names(if side is :home { report.home } else { report.away }, id))
+}
+
+pub spec fn concerns(season: Season, game: Game, id: Str) -> Bool {
+  season.players.has(id) and (is_with(season, game, :home, id) or is_with(season, game, :away, id))
+}
+
+// A member of either team is put with it, and anyone else with a side whose sheet names them.
+pub spec fn is_placed(season: Season, game: Game, id: Str, side: Side, is_own_team: Bool) -> Bool {
+  if is_own_team { return season.is_member(id, game.fixture, side) }
+  not season.is_member(id, game.fixture, :home)
+    and not season.is_member(id, game.fixture, :away)
+    and is_with(season, game, side, id)
+}
+
+// Whether the game can serve the player's bans, going by its status alone. A guest's game can't.
+spec fn by_status(rules: Rules, season: Season, entry: Entry) -> Bool? {
+  game = try season.games.get(entry.game)
+  if entry.is_own_team { qualifies(rules, game.fixture.status, entry.side) } else { false }
+}
+
+// Whether an entry says all that the game's sheets show of the player, and no more.
+pub spec fn is_faithful(rules: Rules, season: Season, id: Str, entry: Entry) -> Bool {
+  game = season.games.get(entry.game) else return false
+  (home, away) = (usable_sheet(season, entry.game, :home), usable_sheet(season, entry.game, :away))
+  is_absence_shown = every side: Side {
+    if is_with(season, game, side, id) { shows_all_players(season, entry.game, side) }
+  }
+
+  are_cards_shown = every side: Side {
+    if is_with(season, game, side, id) {
+      shows_all_cards(season, entry.game, side)
+        or is_sent_off(id, usable_sheet(season, entry.game, side))
+    }
+  }
+
+  facts = entry.facts
+  is_placed(season, game, id, entry.side, entry.is_own_team)
+    and facts.competition == game.competition
+    and (facts.appeared == true) == (names(home, id) or names(away, id))
+    and (facts.appeared == true or (facts.appeared == false) == is_absence_shown)
+    and match facts.booking {
+      some(booking) =>
+        are_cards_shown and comes_to(rules, shown_to(id, home) + shown_to(id, away), booking)
+      none => not are_cards_shown
+    }
+}
+
+spec fn is_sent_off(id: Str, sheet: Sheet?) -> Bool {
+  filed = sheet else return false
+  filed.cards.count(card => card.player == id and card.color is :yellow and not card.overturned)
+      >= 2
+    or any card in filed.cards { card.player == id and is_standing_red(card) }
+}
 
 spec fn is_standing_red(card: Card) -> Bool { card.color is :red and not card.overturned }
 

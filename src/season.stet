@@ -50,8 +50,10 @@ pub fn Sheet.has(self, id: Str) -> Bool {
 }
 
 pub fn Sheet.shows_sent_off(self, id: Str) -> Bool {
-  standing = @cards.filter(card => card.player == id and not card.overturned)
-  standing.size >= 2 or standing.any(card => card.color is :red)
+  yellows =
+    @cards.count(card => card.player == id and card.color is :yellow and not card.overturned)
+  yellows >= 2
+    or @cards.any(card => card.player == id and card.color is :red and not card.overturned)
 }
 
 pub type Side = home | away
