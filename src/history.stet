@@ -1,4 +1,6 @@
 // Follows each player through the season, from team to team.
+part proofs/history
+
 import ./doubts {
   Doubt, Evidence, evidence, is_evidence, shows_all_cards, shows_all_players, usable_sheet,
 }
@@ -22,19 +24,57 @@ pub data UnruledCard { offence: Text, game: Text }
 // Returns each registered player's games in order, by the player's id. They're the games of the
 // team that the player belonged to on the day, and any others whose reports name the player.
 pub fn histories(rules: Rules, season: Season) -> Map<Text, List<Entry>> {
+  claim if succeeds {
+    every id, history in result { is_history_of(rules, season, id, history) }
+  }
+
+  claim if succeeds {
+    every id: Text {
+      every game in season.games {
+        if concerns(season, game, id) { result.has(id) }
+      }
+    }
+  }
+
   var by_player = Map<Text, List<Entry>>()
   for at, game in season.games {
+    invariant every id: Text {
+      is_gathered(rules, season, id, by_player.get(id) else [], at)
+    }
+
     sides = [evidence(season, at, :home), evidence(season, at, :away)]
-    for id, (side, is_own_team) in involved(season, game) {
+    players = involved(season, game)
+    for id, (side, is_own_team) in players {
+      invariant every each: Text {
+        is_gathered(
+          rules,
+          season,
+          each,
+          by_player.get(each) else [],
+          if _rest.has(each) { at } else { at + 1 },
+        )
+      }
+
       entry = entry_for(rules, season, at, sides, id, side, is_own_team) catch e {
         fail UnruledCard { offence: e.offence, game: game.label() }
       }
 
+      proof one_more_game(rules, season, id, by_player.get(id) else [], entry)
       by_player.get_or_insert(id, []).push(entry)
     }
   }
 
-  for _, edit history in by_player { history = discount_shared_kickoffs(season, history) }
+  for id, edit history in by_player {
+    proof discounting_makes_a_history(
+      rules,
+      season,
+      id,
+      history,
+      discount_shared_kickoffs(season, history),
+    )
+    history = discount_shared_kickoffs(season, history)
+  }
+
   by_player
 }
 
@@ -161,6 +201,9 @@ pub proof fn overturned_card_is_ignored(rules: Rules, others: [Card], all: [Card
 }
 
 fn discount_shared_kickoffs(season: Season, history: [Entry]) -> List<Entry> {
+  claim result.size == history.size
+  claim every at, entry in history { is_discounted(season, history, entry, result[at]) }
+
   history.map(entry => {
     kickoff = season.games[entry.game].fixture.kickoff
     entry.beside(season, history.filter(other => {
@@ -190,6 +233,64 @@ fn Entry.beside(self, season: Season, others: [Entry]) -> Entry {
 }
 
 // ## Terms for the claims
+
+// Whether these are all of the games that concern the player, each once and in order, with what's
+// known of each.
+pub spec fn is_history_of(rules: Rules, season: Season, id: Str, history: [Entry]) -> Bool {
+  lists_games(season, id, history, season.games.size) and every entry in history {
+    is_faithful(rules, season, id, entry)
+      and qualifies_rightly(rules, season, history, entry)
+      and counts_alone(season, history, entry)
+  }
+}
+
+// Whether the entries are for just those games before `end` that concern the player, in order.
+pub spec fn lists_games(season: Season, id: Str, entries: [Entry], end: Int) -> Bool {
+  every a, first in entries {
+    every b, second in entries {
+      if a < b { first.game < second.game }
+    }
+  }
+    and every entry in entries {
+      entry.game < end and season.games.get(entry.game) is some(game) and concerns(season, game, id)
+    }
+    and every at, game in season.games {
+      if at < end and concerns(season, game, id) {
+        any entry in entries { entry.game == at }
+      }
+    }
+}
+
+spec fn shares_kickoff(season: Season, entry: Entry, other: Entry) -> Bool {
+  other.game != entry.game
+    and season.games.get(entry.game) is some(this)
+    and season.games.get(other.game) is some(that)
+    and this.fixture.kickoff == that.fixture.kickoff
+}
+
+spec fn was_elsewhere(season: Season, history: [Entry], entry: Entry) -> Bool {
+  entry.facts.appeared != true and any other in history {
+    shares_kickoff(season, entry, other) and other.facts.appeared == true
+  }
+}
+
+// A game's status says whether it qualifies, unless the player had another at the same time.
+spec fn qualifies_rightly(rules: Rules, season: Season, history: [Entry], entry: Entry) -> Bool {
+  if was_elsewhere(season, history, entry) { return entry.facts.qualifies == false }
+  entry.facts.qualifies == by_status(rules, season, entry)
+    or (entry.facts.qualifies is none
+      and any other in history { shares_kickoff(season, entry, other) })
+}
+
+// A game doesn't count as served if the player may have been in another with the same kickoff, or
+// if that one could count as well.
+spec fn counts_alone(season: Season, history: [Entry], entry: Entry) -> Bool {
+  entry.facts.qualifies != true or entry.facts.appeared == true or every other in history {
+    if shares_kickoff(season, entry, other) {
+      other.facts.appeared == false and other.facts.qualifies == false
+    }
+  }
+}
 
 spec fn names(sheet: Sheet?, id: Str) -> Bool {
   filed = sheet else return false
@@ -228,6 +329,7 @@ spec fn by_status(rules: Rules, season: Season, entry: Entry) -> Bool? {
 
 // Whether an entry says all that the game's sheets show of the player, and no more.
 pub spec fn is_faithful(rules: Rules, season: Season, id: Str, entry: Entry) -> Bool {
+  opaque
   game = season.games.get(entry.game) else return false
   (home, away) = (usable_sheet(season, entry.game, :home), usable_sheet(season, entry.game, :away))
   is_absence_shown = every side: Side {
