@@ -1,6 +1,6 @@
 // Puts the questions that an organizer has about the coming weekend to each player's history.
 import time { Date }
-import ./history { Entry, histories }
+import ./history { Entry, histories, is_faithful, is_history_of, is_placed }
 import ./ledger { Ledger, replay }
 import ./rules { Rules }
 import ./season { Fixture, Season }
@@ -38,19 +38,36 @@ pub data Findings {
 
 // Each list is in order of game, and then of name.
 pub fn find(rules: Rules, season: Season, weekend: Weekend) -> Findings {
-  var findings = Findings {}
-  for player, history in histories(rules, season) {
-    final = standing(rules, player, history)
-    for at, entry in history {
-      if is_weekend_game(season, weekend, entry) {
-        findings.rulings.push(rule_on(rules, standing(rules, player, history[..at]), entry))
+  // Each player of a weekend team gets one ruling for each of its games, and nobody else gets any.
+  claim if succeeds {
+    every id: Text {
+      every game in 0..season.games.size {
+        count_for(result.rulings, id, game)
+          == if needs_ruling(season, weekend, id, game) { 1 } else { 0 }
       }
+    }
+  }
 
-      if entry.facts.appeared == true and final.ledger.was_barred_from(at) {
-        findings.appearances.push(rule_on(rules, standing(rules, player, history[..at]), entry))
+  // A ruling is decided from all of the player's earlier games.
+  claim if succeeds and histories(rules, season) returns by_player {
+    every ruling in result.rulings { is_founded(rules, by_player, ruling) }
+  }
+
+  var findings = Findings {}
+  by_player = histories(rules, season)
+  for player, history in by_player {
+    invariant every id: Text {
+      every game in 0..season.games.size {
+        count_for(findings.rulings, id, game)
+          == if not _rest.has(id) and needs_ruling(season, weekend, id, game) { 1 } else { 0 }
       }
     }
 
+    invariant every ruling in findings.rulings { is_founded(rules, by_player, ruling) }
+
+    final = standing(rules, player, history)
+    findings.rulings.append(weekend_rulings(rules, season, weekend, player, history))
+    findings.appearances.append(appearances_under_ban(rules, final))
     if final.ledger.bans.any(ban => ban.games_left() > 0) { findings.banned.push(final) }
   }
 
@@ -58,6 +75,60 @@ pub fn find(rules: Rules, season: Season, weekend: Weekend) -> Findings {
   findings.appearances.sort_by(ruling => ruling.order(season))
   findings.banned.sort_by(each => season.players[each.player].name)
   findings
+}
+
+fn weekend_rulings(
+  rules: Rules,
+  season: Season,
+  weekend: Weekend,
+  player: Str,
+  history: [Entry],
+) -> List<Ruling> {
+  proved require is_history_of(rules, season, player, history)
+  claim every ruling in result { is_from(rules, player, history, ruling) }
+  claim every id: Text {
+    every game in 0..season.games.size {
+      count_for(result, id, game)
+        == if id == player and needs_ruling(season, weekend, id, game) { 1 } else { 0 }
+    }
+  }
+
+  prove every entry in history {
+    is_faithful(rules, season, player, entry)
+      and is_placed(season, season.games[entry.game], player, entry.side, entry.is_own_team)
+  }
+
+  var rulings = List<Ruling>()
+  for at, entry in history {
+    invariant every ruling in rulings { is_from(rules, player, history, ruling) }
+    invariant every id: Text {
+      every game in 0..season.games.size {
+        count_for(rulings, id, game)
+          == if id == player
+              and needs_ruling(season, weekend, id, game)
+              and any done in history[..at] { done.game == game } {
+                1
+              } else {
+                0
+              }
+      }
+    }
+
+    if is_weekend_game(season, weekend, entry) { rulings.push(rule_on(rules, player, history, at)) }
+  }
+
+  rulings
+}
+
+fn appearances_under_ban(rules: Rules, final: Standing) -> List<Ruling> {
+  var rulings = List<Ruling>()
+  for at, entry in final.past {
+    if entry.facts.appeared == true and final.ledger.was_barred_from(at) {
+      rulings.push(rule_on(rules, final.player, final.past, at))
+    }
+  }
+
+  rulings
 }
 
 fn is_weekend_game(season: Season, weekend: Weekend, entry: Entry) -> Bool {
@@ -79,11 +150,51 @@ fn standing(rules: Rules, player: Str, past: [Entry]) -> Standing {
   }
 }
 
-fn rule_on(rules: Rules, take before: Standing, entry: Entry) -> Ruling {
-  verdict = decide(rules, before.past.map(each => each.facts), entry.facts.competition)
-  Ruling { entry, standing: before, verdict }
+fn rule_on(rules: Rules, player: Str, history: [Entry], at: Size) -> Ruling {
+  claim is_from(rules, player, history, result) and result.standing.past.size == at
+
+  (past, entry) = (history[..at], history[at])
+  verdict = decide(rules, past.map(each => each.facts), entry.facts.competition)
+  Ruling { entry, standing: standing(rules, player, past), verdict }
 }
 
 fn Ruling.order(self, season: Season) -> (Int, Int, Text) {
   (@entry.game, Int(@entry.side), season.players[@standing.player].name)
+}
+
+// ## Terms for the claims
+
+pub spec fn count_for(rulings: [Ruling], id: Str, game: Int) -> Int {
+  rulings.count(ruling => ruling.standing.player == id and ruling.entry.game == game)
+}
+
+// Whether the game is on this weekend, and the player belongs to one of its teams on the day.
+spec fn needs_ruling(season: Season, weekend: Weekend, id: Str, at: Int) -> Bool {
+  game = season.games.get(at) else return false
+  fixture = game.fixture
+  weekend.saturday <= fixture.kickoff.date <= weekend.sunday
+    and fixture.status is not :postponed | :cancelled | :home_no_show | :away_no_show
+    and (season.is_member(id, fixture, :home) or season.is_member(id, fixture, :away))
+}
+
+spec fn is_founded(rules: Rules, by_player: Map<Text, List<Entry>>, ruling: Ruling) -> Bool {
+  player = ruling.standing.player
+  by_player.get(player) is some(history) and is_from(rules, player, history, ruling)
+}
+
+// Whether the ruling is on one of these games, and was decided from all of those before it.
+spec fn is_from(rules: Rules, player: Str, history: [Entry], ruling: Ruling) -> Bool {
+  past = ruling.standing.past
+  ruling.standing.player == player
+    and history.get(past.size) == ruling.entry
+    and past == history[..past.size]
+    and is_decided(rules, ruling)
+}
+
+spec fn is_decided(rules: Rules, ruling: Ruling) -> Bool {
+  opaque
+  past = ruling.standing.past.map(each => each.facts)
+  if decide(rules, past, ruling.entry.facts.competition) returns verdict {
+    ruling.verdict == verdict
+  }
 }
