@@ -1,9 +1,10 @@
 // Puts the questions that an organizer has about the coming weekend to each player's history.
 import time { Date }
 import ./history { Entry, histories, is_faithful, is_history_of, is_placed }
-import ./ledger { Ledger, replay }
-import ./rules { Rules }
+import ./ledger { Ledger, replay, was_barred }
+import ./rules { Competition, Rules }
 import ./season { Fixture, Season }
+import ./tally { Tally, tally_after }
 import ./verdict { Verdict, decide }
 
 pub data Weekend { saturday: Date, sunday: Date }
@@ -51,6 +52,15 @@ pub fn find(rules: Rules, season: Season, weekend: Weekend) -> Findings {
   // A ruling is decided from all of the player's earlier games.
   claim if succeeds and histories(rules, season) returns by_player {
     every ruling in result.rulings { is_founded(rules, by_player, ruling) }
+      and every ruling in result.appearances { is_founded(rules, by_player, ruling) }
+  }
+
+  // An appearance is listed just if a ban on file covered it, and no unfinished ban is left out.
+  claim if succeeds and histories(rules, season) returns by_player {
+    every id, history in by_player {
+      lists_offences(rules, result.appearances, id, history)
+        and lists_debt(rules, result.banned, id, history)
+    }
   }
 
   var findings = Findings {}
@@ -64,6 +74,16 @@ pub fn find(rules: Rules, season: Season, weekend: Weekend) -> Findings {
     }
 
     invariant every ruling in findings.rulings { is_founded(rules, by_player, ruling) }
+    invariant every ruling in findings.appearances {
+      is_founded(rules, by_player, ruling) and not _rest.has(ruling.standing.player)
+    }
+
+    invariant every each in findings.banned { not _rest.has(each.player) }
+    invariant every id, games in by_player {
+      _rest.has(id)
+        or (lists_offences(rules, findings.appearances, id, games)
+          and lists_debt(rules, findings.banned, id, games))
+    }
 
     final = standing(rules, player, history)
     findings.rulings.append(weekend_rulings(rules, season, weekend, player, history))
@@ -121,8 +141,20 @@ fn weekend_rulings(
 }
 
 fn appearances_under_ban(rules: Rules, final: Standing) -> List<Ruling> {
+  proved require looks_back(rules, final)
+  claim every ruling in result { is_from(rules, final.player, final.past, ruling) }
+  claim lists_offences(rules, result, final.player, final.past)
+
   var rulings = List<Ruling>()
   for at, entry in final.past {
+    invariant every ruling in rulings {
+      is_from(rules, final.player, final.past, ruling) and ruling.standing.past.size < at
+    }
+
+    invariant every done in 0..at {
+      lists_offence(rules, rulings, final.player, final.past, done)
+    }
+
     if entry.facts.appeared == true and final.ledger.was_barred_from(at) {
       rulings.push(rule_on(rules, final.player, final.past, at))
     }
@@ -143,6 +175,16 @@ pub fn Weekend.has(self, fixture: Fixture) -> Bool {
 }
 
 fn standing(rules: Rules, player: Str, past: [Entry]) -> Standing {
+  claim result.player == player and result.past == past and looks_back(rules, result)
+  claim if tally_on_file(rules, past) is some(tally) {
+    tally.summarizes(result.ledger)
+      and every next: Competition { tally.bars(next) == result.ledger.bars(next) }
+  }
+
+  prove every at in 0..past.size {
+    past.map(entry => entry.facts.on_file())[..at] == past[..at].map(entry => entry.facts.on_file())
+  }
+
   Standing {
     player,
     past: copy past,
@@ -197,4 +239,41 @@ spec fn is_decided(rules: Rules, ruling: Ruling) -> Bool {
   if decide(rules, past, ruling.entry.facts.competition) returns verdict {
     ruling.verdict == verdict
   }
+}
+
+// What a player has left to serve after these games, as far as the reports go.
+spec fn tally_on_file(rules: Rules, past: [Entry]) -> Tally? {
+  tally_after(rules, past.map(entry => entry.facts.on_file()))
+}
+
+spec fn looks_back(rules: Rules, final: Standing) -> Bool {
+  final.ledger.events.size == final.past.size and every at, entry in final.past {
+    final.ledger.events[at].competition == entry.facts.competition
+      and if tally_on_file(rules, final.past[..at]) is some(tally) {
+        was_barred(final.ledger.bans, at, entry.facts.competition)
+          == tally.bars(entry.facts.competition)
+      }
+  }
+}
+
+spec fn lists_offences(rules: Rules, rulings: [Ruling], id: Str, history: [Entry]) -> Bool {
+  every at in 0..history.size { lists_offence(rules, rulings, id, history, at) }
+}
+
+// Whether the player's game at this position is listed just if they appeared in it under a ban.
+spec fn lists_offence(rules: Rules, rulings: [Ruling], id: Str, history: [Entry], at: Int) -> Bool {
+  entry = history.get(at) else return false
+  tally = tally_on_file(rules, history[..at]) else return true
+  is_listed = any ruling in rulings {
+    ruling.standing.player == id and ruling.standing.past.size == at
+  }
+
+  is_listed == (entry.facts.appeared == true and tally.bars(entry.facts.competition))
+}
+
+// Whether the player is listed just if they have games left to serve.
+spec fn lists_debt(rules: Rules, banned: [Standing], id: Str, history: [Entry]) -> Bool {
+  tally = tally_on_file(rules, history) else return true
+  is_listed = any each in banned { each.player == id }
+  is_listed == (tally.bars(:league) or tally.bars(:cup))
 }
