@@ -1,5 +1,9 @@
+import random
+import ./drawn { Drawn, drawn_weekend }
 import ./samples { game, january, player, red, reported, sample_rules, yellow }
 import ./season { Card, Game, Player, Registration }
+import ./spoiled { messy_season }
+import ./verdict { Verdict }
 import ./weekend { find }
 
 fn rovers() -> List<Player> { ["ana", "bo", "cy"].map(id => player(id, [(1, "Rovers")])) }
@@ -130,4 +134,89 @@ test "a name can't forge a line" {
   forger = Player { ..player("ana", [(1, "Rovers")]), name: "Ana\nMUST SIT OUT\u{1b}[2J" }
   text = bulletin([game(23, "Rovers", :scheduled)], [forger])
   expect text.count("\nMUST SIT OUT") == 1 and not text.contains("\u{1b}")
+}
+
+// ## Reading the bulletin of a drawn season
+
+// The lines under a heading.
+fn under(heading: Str, text: Str) -> List<Text> {
+  (_, some(rest)) = text.cut_text("\n{heading}\n") else return []
+  rest.cut_text("\n\n").0.lines().map(line => Text(line))
+}
+
+fn named_in(line: Str, drawn: Drawn) -> List<Text> {
+  drawn.players.flat_map(each => List.filled(line.count("{each.name} ({each.id})"), Text(each.id)))
+}
+
+// Each player who's named under a heading, as "ana for Rovers in G7".
+fn players_under(heading: Str, text: Str, drawn: Drawn) -> List<Text> {
+  var found = List<Text>(), outing = ""
+  for line in under(heading, text) {
+    if not line.starts_with("   ") {
+      outing = "for {line.trim().cut(',').0} in {line.trim_suffix(")").cut_last(' ').1 else ""}"
+    }
+
+    for id in named_in(line, drawn) { found.push("{id} {outing}") }
+  }
+
+  found.sorted()
+}
+
+fn outing_of(season: Season, ruling: Ruling) -> Text {
+  fixture = season.games[ruling.entry.game].fixture
+  team = if ruling.entry.side is :home { fixture.home } else { fixture.away }
+  "{ruling.standing.player} for {team} in {fixture.id}"
+}
+
+test "each ruling is printed once, under its own heading, team and game" (seed: u64) {
+  var rng = random.new(seed)
+  drawn = messy_season(edit rng)
+  (season, findings) = (drawn.season(), drawn.findings())
+  text = write(season, drawn_weekend(), findings)
+  for (heading, verdict) in [
+    ("MUST SIT OUT", Verdict.sit_out),
+    ("CHECK BEFORE THEY PLAY", :check),
+    ("CLEAR TO PLAY", :clear),
+  ] {
+    rulings = findings.rulings.filter(ruling => ruling.verdict == verdict)
+    expect players_under(heading, text, drawn)
+      == rulings.map(ruling => outing_of(season, ruling)).sorted()
+  }
+}
+
+test "nobody is told to sit out, listed for checking or accused without a reason" (seed: u64) {
+  var rng = random.new(seed)
+  drawn = messy_season(edit rng)
+  text = write(drawn.season(), drawn_weekend(), drawn.findings())
+  for (heading, reason) in [
+    ("MUST SIT OUT", "banned for "),
+    ("CHECK BEFORE THEY PLAY", "may depend on "),
+    ("APPEARED WHILE SUSPENDED", "was banned for "),
+  ] {
+    var is_owed = false
+    for line in under(heading, text) {
+      if not named_in(line, drawn).is_empty() {
+        expect not is_owed
+        is_owed = true
+      }
+
+      if line.trim().starts_with(reason) { is_owed = false }
+    }
+
+    expect not is_owed
+  }
+}
+
+test "each appearance is printed, with a caveat unless it was certainly under a ban" (seed: u64) {
+  var rng = random.new(seed)
+  drawn = messy_season(edit rng)
+  (season, findings) = (drawn.season(), drawn.findings())
+  lines = under("APPEARED WHILE SUSPENDED", write(season, drawn_weekend(), findings))
+    .filter(line => not named_in(line, drawn).is_empty())
+  expect lines.size == findings.appearances.size
+  for at, ruling in findings.appearances {
+    expect named_in(lines[at], drawn) == [ruling.standing.player]
+    expect lines[at].contains(" {season.games[ruling.entry.game].fixture.id} on ")
+    expect lines[at].contains("unless") == (ruling.verdict is not :sit_out)
+  }
 }

@@ -59,6 +59,7 @@ fn why_not_served(season: Season, standing: Standing, ban: Ban, at: Size) -> Tex
   if entry.facts.appeared == true { return "the player appeared" }
   if standing.ledger.bans.any(other => other.served_by.has(at)) { return "it served another ban" }
   if entry.facts.qualifies != false { return uncertainty(season, entry) }
+  if not entry.is_own_team { return "it was another team's game" }
   if entry.was_elsewhere { return "the player appeared for another team" }
 
   match season.games[entry.game].fixture.status {

@@ -65,3 +65,10 @@ test "a walkover that's listed twice says why it isn't counted" {
     "cup Rovers9 on 2027-01-09: not counted, it had the same kickoff as league Rovers9 on 2027-01-09",
   ]
 }
+
+test "another team's game, whose sheet names the player but is set aside, isn't counted" {
+  sent_off = reported(2, "Rovers", ["ana"], [red("ana", "denying a goal")])
+  as_guest = reported(9, "United", ["ana"])
+  expect story([sent_off, as_guest, Game { ..as_guest, competition: :cup }])[1]
+    == "league United9 on 2027-01-09: not counted, it was another team's game"
+}
