@@ -3,7 +3,6 @@ import ./drawn { Drawn, drawn_weekend }
 import ./samples { game, january, player, red, reported, sample_rules, yellow }
 import ./season { Card, Game, Player, Registration }
 import ./spoiled { messy_season }
-import ./verdict { Verdict }
 import ./weekend { find }
 
 fn rovers() -> List<Player> { ["ana", "bo", "cy"].map(id => player(id, [(1, "Rovers")])) }
