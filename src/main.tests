@@ -1,10 +1,14 @@
 // These tests run the real main against two fake servers, on a simulated network and clock. Each
 // test begins on Monday 2027-03-01 at 09:00 UTC.
+import random
 import server/scenarios {
   Behavior, CommandResult, FakeResponse, PeerRequest, Peers, checkpoint, peer_address, run_command,
   set_peer, set_peer_behavior, write_file,
 }
+import ./drawn { Drawn, drawn_weekend, pick, sound_season }
+import ./rules { Competition }
 import ./samples { rules_json }
+import ./spoiled { Mishap, spoil }
 
 with scenarios
 
@@ -246,5 +250,39 @@ test "a bad command line, setting or rules file exits with 2" {
     write_file("broken.json", `{"warnings": []}`)
     run = run_command(arguments)
     expect run.exit_code == 2 and run.stdout == "" and run.stderr.contains(complaint)
+  })
+}
+
+fn publish_season(drawn: Drawn) {
+  write_file("rules.json", json.encode(drawn.rules))
+  Peers.publish("league/players", json.encode(drawn.players))
+  for competition in Competition.all {
+    games = drawn.games.filter(game => game.competition == competition)
+    Peers.publish("{competition}/fixtures", json.encode(games.map(game => game.fixture)))
+    for game in games {
+      :filed(report) = game.filing else continue
+      Peers.publish("{competition}/reports/{game.fixture.id}", json.encode(report))
+    }
+  }
+}
+
+// The other tests of drawn seasons start from a Season, so this covers the step before that.
+test "a drawn season gives the same bulletin when it's fetched from the servers" (seed: u64) {
+  var rng = random.new(seed)
+  var drawn = sound_season(edit rng)
+  for _ in 0..rng.below(3) {
+    _ = spoil(edit rng, edit drawn, pick(edit rng, [
+      Mishap.lost_report,
+      :lost_sheet,
+      :listed_twice,
+    ]))
+  }
+
+  with_servers(() => {
+    publish_season(drawn)
+    expect run_command("rules.json --today 2027-01-10") == CommandResult {
+      exit_code: 0,
+      stdout: bulletin.write(drawn.season(), drawn_weekend(), drawn.findings()),
+    }
   })
 }

@@ -5,6 +5,8 @@ import ./model { team_of }
 import ./rules { Competition }
 import ./season { Id, Sheet, Side }
 
+const not_filed = "no report has been filed"
+
 pub type Mishap =
   | lost_report
   | lost_sheet
@@ -34,7 +36,7 @@ pub fn spoil(edit rng: Rng, edit drawn: Drawn, mishap: Mishap) -> List<Id> {
       everyone = Side.all.flat_map(each => guests_of(drawn, at, each)
         .filter(id => { Side.all.all(other => not is_member(drawn, at, other, id)) }))
 
-      drawn.games[at].filing = :missing("it's late")
+      drawn.games[at].filing = :missing(not_filed)
       return everyone
     }
     :lost_sheet => {
@@ -86,7 +88,7 @@ fn list_twice(edit rng: Rng, edit drawn: Drawn, at: Size) {
   var twin = drawn.games[at]
   twin.fixture.id = Id("{pick(edit rng, ["A", "Z"])}{drawn.games.size}")
   twin.competition = pick(edit rng, Competition.all)
-  if twin.filing is :filed(_) and rng.chance(0.5) { twin.filing = :missing("it's late") }
+  if twin.filing is :filed(_) and rng.chance(0.5) { twin.filing = :missing(not_filed) }
   drawn.games.push(twin)
 }
 
