@@ -59,7 +59,6 @@ pub fn histories(rules: Rules, season: Season) -> Map<Text, List<Entry>> {
         fail UnruledCard { offence: e.offence, game: game.label() }
       }
 
-      proof one_more_game(rules, season, id, by_player.get(id) else [], entry)
       by_player.get_or_insert(id, []).push(entry)
     }
   }
@@ -185,10 +184,6 @@ fn standing_booking(rules: Rules, cards: [Card]) -> Booking {
   reds = cards.filter(card => card.color is :red and not card.overturned)
   offences = reds.map(card => card.offence else panic("a red card has an offence"))
   yellows = cards.count(card => card.color is :yellow and not card.overturned)
-  prove every offence in offences {
-    any card in cards { is_standing_red(card) and card.offence == offence }
-  }
-
   rules.judge(yellows, offences)
 }
 

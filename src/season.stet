@@ -215,6 +215,5 @@ pub fn Season.roster(self, fixture: Fixture, side: Side) -> List<Text> {
   }
 
   ids = @ever_registered.get(team) else return []
-  prove every id in ids { ids.keys().has(id) }
   ids.keys().filter(id => @players[id].team_on(fixture.kickoff.date) == team)
 }

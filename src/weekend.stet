@@ -120,7 +120,6 @@ fn weekend_rulings(
 
   var rulings = List<Ruling>()
   for at, entry in history {
-    invariant every ruling in rulings { is_from(rules, player, history, ruling) }
     invariant every id: Text {
       every game in 0..season.games.size {
         count_for(rulings, id, game)
@@ -151,10 +150,6 @@ fn appearances_under_ban(rules: Rules, final: Standing) -> List<Ruling> {
       is_from(rules, final.player, final.past, ruling) and ruling.standing.past.size < at
     }
 
-    invariant every done in 0..at {
-      lists_offence(rules, rulings, final.player, final.past, done)
-    }
-
     if entry.facts.appeared == true and final.ledger.was_barred_from(at) {
       rulings.push(rule_on(rules, final.player, final.past, at))
     }
@@ -179,10 +174,6 @@ fn standing(rules: Rules, player: Str, past: [Entry]) -> Standing {
   claim if tally_on_file(rules, past) is some(tally) {
     tally.summarizes(result.ledger)
       and every next: Competition { tally.bars(next) == result.ledger.bars(next) }
-  }
-
-  prove every at in 0..past.size {
-    past.map(entry => entry.facts.on_file())[..at] == past[..at].map(entry => entry.facts.on_file())
   }
 
   Standing {

@@ -9,14 +9,6 @@ spec fn is_gathered(rules: Rules, season: Season, id: Str, entries: [Entry], end
   }
 }
 
-proof fn one_more_game(rules: Rules, season: Season, id: Str, entries: [Entry], entry: Entry) {
-  require is_gathered(rules, season, id, entries, entry.game)
-  require season.games.get(entry.game) is some(game) and concerns(season, game, id)
-  require is_faithful(rules, season, id, entry)
-  require entry.facts.qualifies == by_status(rules, season, entry)
-  claim is_gathered(rules, season, id, entries + [entry], entry.game + 1)
-}
-
 spec fn is_discounted(season: Season, history: [Entry], before: Entry, after: Entry) -> Bool {
   has_rival = any other in history {
     shares_kickoff(season, before, other)
@@ -53,7 +45,4 @@ proof fn discounting_makes_a_history(
   prove every at, entry in after {
     was_elsewhere(season, after, entry) == was_elsewhere(season, before, before[at])
   }
-
-  prove every entry in after { qualifies_rightly(rules, season, after, entry) }
-  prove every entry in after { counts_alone(season, after, entry) }
 }

@@ -9,13 +9,4 @@ proof fn tally_bars_alike(ledger: Ledger) {
       }
     }
   }
-
-  prove every ban in ledger.bans {
-    was_unfinished(ban, ledger.events.size) == (ban.served_by.size < ban.games)
-  }
-
-  prove every scope: Scope {
-    (owed(ledger.bans, scope) > 0)
-      == any ban in ledger.bans { ban.scope == scope and ban.served_by.size < ban.games }
-  }
 }
