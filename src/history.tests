@@ -92,6 +92,12 @@ test "a red card on a doubtful sheet still stands" {
   expect after([reported(2, "Rovers", each([], ["ana"]), cards)]) == :sit_out
 }
 
+test "a sheet with no lineup, or with a stray card, may not show all of a player's cards" {
+  doubtful =
+    each(reported(2, "Rovers", []), reported(2, "Rovers", ["ana"], [yellow("ana"), yellow("anna")]))
+  expect after([doubtful]) == :check
+}
+
 test "another team's missing report puts nobody in doubt" {
   expect after([game(2, "United", :played, :missing("late"))]) == :clear
 }
