@@ -36,6 +36,10 @@ pub fn histories(rules: Rules, season: Season) -> Map<Text, List<Entry>> {
     }
   }
 
+  claim if fails {
+    any at in 0..season.games.size { has_unruled_card(rules, season, at) }
+  }
+
   var by_player = Map<Text, List<Entry>>()
   for at, game in season.games {
     invariant every id: Text {
@@ -126,6 +130,7 @@ fn entry_for(
   proved require is_evidence(season, at, :home, sides[0])
     and is_evidence(season, at, :away, sides[1])
   proved require is_placed(season, season.games[at], id, side, is_own_team)
+  claim if fails { has_unruled_card(rules, season, at) }
   claim if succeeds { result.game == at and is_faithful(rules, season, id, result) }
   claim if succeeds { result.facts.qualifies == by_status(rules, season, result) }
 
@@ -361,6 +366,13 @@ spec fn is_standing_red(card: Card) -> Bool { card.color is :red and not card.ov
 
 spec fn is_ruled(rules: Rules, card: Card) -> Bool {
   card.offence is some(offence) and rules.red_cards.has(offence)
+}
+
+pub spec fn has_unruled_card(rules: Rules, season: Season, at: Int) -> Bool {
+  any side: Side {
+    usable_sheet(season, at, side) is some(sheet)
+      and any card in sheet.cards { is_standing_red(card) and not is_ruled(rules, card) }
+  }
 }
 
 // Whether the booking is the gravest that the cards which stand call for, and no more.

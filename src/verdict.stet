@@ -17,6 +17,9 @@ pub type Verdict = sit_out | check | clear
 // The game as far as the reports go: it served nothing unless they show that it did, and there were
 // no cards but theirs.
 pub fn Facts.on_file(self) -> Event {
+  claim agrees(self, result) and (@booking is not none or result.booking == Booking {})
+  claim (result.qualifies and not result.appeared) == (@qualifies == true and @appeared == false)
+
   Event {
     competition: @competition,
     qualifies: @qualifies else false,

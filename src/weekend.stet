@@ -1,6 +1,6 @@
 // Puts the questions that an organizer has about the coming weekend to each player's history.
 import time { Date }
-import ./history { Entry, histories, is_faithful, is_history_of, is_placed }
+import ./history { Entry, has_unruled_card, histories, is_faithful, is_history_of, is_placed }
 import ./ledger { Ledger, replay, was_barred }
 import ./rules { Competition, Rules }
 import ./season { Fixture, Season }
@@ -39,6 +39,11 @@ pub data Findings {
 
 // Each list is in order of game, and then of name.
 pub fn find(rules: Rules, season: Season, weekend: Weekend) -> Findings {
+  // Only a red card whose offence isn't in the rules stops it.
+  claim if fails {
+    any at in 0..season.games.size { has_unruled_card(rules, season, at) }
+  }
+
   // Each player of a weekend team gets one ruling for each of its games, and nobody else gets any.
   claim if succeeds {
     every id: Text {
