@@ -53,19 +53,35 @@ Both answer these GET requests with JSON, and use the same ids for players and t
 A sheet is `{"lineup": [player ids], "cards": [cards]}`. A card is `{"player", "color"}`, where the color is `yellow` or `red`. A red card also has an `offence`, and either may have `"overturned": true`. A dismissal for a second yellow is sent as just the two yellow cards.
 
 ## What's proved, and what's tested
-These are proved, for one player's games in order, given what's known of each:
-- A game counts toward a ban only if it came after the card, it qualifies, the ban covers its competition, and the player stayed out.
+The proofs run from the servers' answers, once they've been read, to the lines of the bulletin. Each stage is proved by itself, about calls that finish, and the proofs about bans leave out counts that would overflow 64 bits.
+
+From the servers' answers to each player's games:
+- Every listed fixture up to the weekend is kept, and they're put in order of kickoff. A report that's due is either filed or missing, and never passed over.
+- A player belongs to the team of their latest registration on the day.
+- A player's history has every game of that team, and every other whose report names them, once each and in order.
+- A player is known to have stayed out just if the sheets that concern them are in, can be trusted, and don't name them. Their cards are known just if none of those sheets could be hiding one, except that a sheet is believed about a player whom it shows sent off.
+- A game qualifies only for a team's own players, and as its status and the rules say. A postponed or cancelled game never does, and nor does one that the team didn't come to.
+- Of a player's games with one kickoff, at most one counts as served, and none does if they may have appeared in another.
+
+From cards to bans:
+- One yellow card in a game is a warning. Two yellows or a red bring the gravest of their bans, and nothing else is a dismissal.
+- An overturned card makes no difference to what a player's other cards in the game come to.
+- Each dismissal leads to a ban of its full length, and so does each warning that reaches a threshold, by the gravest that it reaches. A ban is never dropped or shortened.
+- Every ban comes from a dismissal or such a warning, and neither brings two.
+- A game counts toward a ban only if it came after the card, it qualifies, the ban covers its competition, and the player stayed out. Such a game does count if the player was suspended for it.
 - One game never serves two bans.
-- Each game's dismissal leads to a ban of its full length, which is never dropped or shortened.
-- A player who's declared clear isn't suspended, and one who's told to sit out is, whatever their missing reports hold, as long as the rules list any offence in them. The same decision says whether a past appearance was certainly under a ban.
-- A postponed or cancelled game never qualifies, and nor does one that the player's own team didn't come to.
-- A game in which all of a player's cards were overturned gives no warning and no dismissal.
+
+From bans to the bulletin:
+- Each player of a weekend team gets exactly one ruling for each of its games, decided from all of their earlier games. Nobody else gets one. Once the season is fetched, only a red card whose offence isn't in the rules is refused.
+- A player who's declared clear isn't suspended, and one who's told to sit out is, whatever the games that are in doubt hold, as long as the rules list any offence in them. This leaves out the two cases at the top of NOTES.md: a guest on a missing sheet, and a stray card beside a dismissal.
+- A past appearance is found just if a ban on file covered it, and the same decision says whether that's certain. Every player with an unfinished ban on file is found too.
+- The lines for "must sit out", "check" and "clear" name just the players with that ruling, by team and game, and each set is printed with its own heading.
 
 The rest is only tested:
-- That a player is listed for checking *only* if the answer could go either way. This is compared with trying every way to fill in the reports.
-- Which warnings reach a threshold, and which of several cards is a game's dismissal.
-- Working out a player's games and what's known of each, which includes transfers, and spotting the sheets that can't be trusted.
-- Finding the weekend's games and the past appearances, and wording the bulletin.
-- The calls to the servers, against fakes that fail, hang and send damaged reports.
+- The stages together. Seasons are drawn at random, with transfers, guests and overturned cards, and compared with a plain model. Then reports are lost, garbled or listed twice, and any answer but "check" has to stay true, outside those same two cases.
+- That a player is listed for checking *only* if the answer could go either way, given what's known of each game. This is compared with trying every way to fill in the reports. Games with one kickoff are taken as unknown separately, which can list a player needlessly.
+- Which weekend is the coming one, and which of two bans with the same scope a game serves.
+- Turning lines into text, the reasons that are given, and the bulletin's other sections. The bulletins of drawn seasons are read back, and compared with the rulings and the past appearances.
+- Reading the JSON, matching each report to its fixture, and main's passing of one stage's answer to the next. Drawn seasons are fetched from fake servers, and other fakes fail, hang and send damaged reports.
 
 test/large.py runs a league of 2,000 players and 2,000 games, which takes a few seconds.
