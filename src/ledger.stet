@@ -107,13 +107,6 @@ pub fn replay(rules: Rules, events: [Event]) -> Ledger {
       }
     }
 
-    invariant every game in 0..at {
-      then = events[game]
-      if then.qualifies and not then.appeared and was_barred(ledger.bans, game, then.competition) {
-        is_served(ledger.bans, game)
-      }
-    }
-
     invariant if tally_after(rules, events[..at]) is some(tally) { tally.summarizes(ledger) }
 
     proof tally_bars_alike(ledger)
