@@ -82,6 +82,12 @@ test "a sheet that's in doubt doesn't show that a player stayed out" {
   expect after([sent_off(2), doubtful]) == :check
 }
 
+test "an overturned card under a mistyped id may show that a suspended player was there" {
+  stray = reported(9, "Rovers", ["bo"], [Card { ..yellow("anna"), overturned: true }])
+  expect after([sent_off(2), stray]) == :check
+  expect after([stray]) == :clear
+}
+
 test "an unregistered id puts a player with no ban in doubt only if it has a card" {
   expect after([reported(2, "Rovers", ["ana", "anna"])]) == :clear
   expect after([reported(2, "Rovers", ["ana"], [red("anna", "denying a goal")])]) == :check
