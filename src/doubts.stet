@@ -75,6 +75,7 @@ pub spec fn shows_all_players(season: Season, at: Int, side: Side) -> Bool {
   if not shows_all_cards(season, at, side) { return false }
   sheet = usable_sheet(season, at, side) else return true
   every id in sheet.lineup { season.players.has(id) }
+    and every card in sheet.cards { season.players.has(card.player) }
 }
 
 // Whether this has the side's sheet, and is in doubt just where the sheet falls short.

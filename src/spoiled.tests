@@ -73,8 +73,8 @@ fn garble(edit rng: Rng, edit sheet: Sheet, mishap: Mishap, guests: [Id]) -> Lis
     sheet.lineup[rng.below(sheet.lineup.size)] = "anna"
   }
 
-  if mishap is :mistyped_on_card
-      and sheet.cards.find_where(card => not card.overturned) is some(at) {
+  if mishap is :mistyped_on_card and not sheet.cards.is_empty() {
+    at = rng.below(sheet.cards.size)
     id = replace(edit sheet.cards[at].player, "anna")
     left = sheet.cards.filter(card => card.player == id and not card.overturned)
     if left.size > 1 or left.any(card => card.color is :red) { return [id] }
