@@ -29,7 +29,7 @@ SPEC.md leaves these open. Each says what the program does until the owner decid
 - Of two registrations with the same date, the one that's listed later wins.
 - A player who's in a lineup or was shown a card has appeared. That includes appearing as another team's guest, where cards count too. Their own team's game with the same kickoff then serves nothing.
 - A game isn't certain to serve a ban if the player had another at the same kickoff that they may have appeared in, or that might serve one too. So a walkover that's listed twice leads to checking, and doesn't count double.
-- An empty lineup, or one with an id that isn't in the register, doesn't show that anyone stayed out.
+- A sheet doesn't show that anyone stayed out if its lineup is empty, or if it names an id that isn't in the register, even on an overturned card.
 - If a lineup is empty, or a card that stands is for an id that isn't in the register, the team's cards in that game count as unknown, except for a player whom the sheet shows sent off.
 - If one team has two games at the same kickoff, and a report is due for each, both reports count as missing for that team, since they may be one game listed twice. That's so even if only one has been filed.
 - A doubt about a sheet applies to that team's players and to any guest whom it names, even if the sheet counts as missing.

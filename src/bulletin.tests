@@ -107,6 +107,7 @@ test "each sheet that's in doubt is listed with its reason" {
     lagging,
     reported(6, "Rovers", ["ana"]),
     Game { ..reported(6, "Rovers", ["ana"]), competition: :cup },
+    reported(7, "Rovers", ["ana"], [Card { ..yellow("anna"), overturned: true }]),
   ])
   expect text.lines().filter_map(line => line.cut_text("Rovers v Visitors: ").1) == [
     "the lineup for Rovers is empty",
@@ -115,6 +116,7 @@ test "each sheet that's in doubt is listed with its reason" {
     "it has a report, but is still marked as scheduled",
     "Rovers also played cup Rovers6 on 2027-01-06 at the same time",
     "Rovers also played league Rovers6 on 2027-01-06 at the same time",
+    "the sheet for Rovers has an overturned card for anna, who isn't in the register",
   ]
 }
 

@@ -7,7 +7,8 @@ pub type Doubt =
   | no_lineup
   | unregistered_in_lineup(id: Text)  // This could be a suspended player's id, mistyped.
   | unregistered_card(id: Text)
-  | double_booked(other_game: Text)  // This could be one game, listed twice.
+  | unregistered_overturned_card(id: Text)  // It costs nothing, but shows that someone was there.
+  | double_booked(other_game: Text)         // This could be one game, listed twice.
   | not_marked_played
   | shared_kickoff(other_game: Text)  // This is about one player's games, and never about a sheet.
 
@@ -16,7 +17,7 @@ pub fn Doubt.hides_appearances(self) -> Bool { self is not :not_marked_played }
 
 // Whether the doubt leaves it open that a player got cards other than those on the sheet.
 pub fn Doubt.hides_cards(self) -> Bool {
-  self is not :not_marked_played | :unregistered_in_lineup(_)
+  self is not :not_marked_played | :unregistered_in_lineup(_) | :unregistered_overturned_card(_)
 }
 
 pub fn Doubt.describe(self, team: Str) -> Text {
@@ -26,6 +27,8 @@ pub fn Doubt.describe(self, team: Str) -> Text {
     :no_lineup => "the lineup for {team} is empty"
     :unregistered_in_lineup(id) => "the lineup for {team} has {id}, who isn't in the register"
     :unregistered_card(id) => "the sheet for {team} has a card for {id}, who isn't in the register"
+    :unregistered_overturned_card(id) =>
+      "the sheet for {team} has an overturned card for {id}, who isn't in the register"
     :double_booked(other) => "{team} also played {other} at the same time"
     :not_marked_played => "it has a report, but is still marked as scheduled"
     :shared_kickoff(other) => "it had the same kickoff as {other}"
@@ -116,6 +119,10 @@ fn doubt_about(season: Season, game: Game, sheet: Sheet) -> Doubt? {
 
   for id in sheet.lineup {
     if not season.players.has(id) { return :unregistered_in_lineup(id) }
+  }
+
+  for card in sheet.cards {
+    if not season.players.has(card.player) { return :unregistered_overturned_card(card.player) }
   }
 
   if game.fixture.status is :scheduled { :not_marked_played } else { none }

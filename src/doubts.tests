@@ -22,7 +22,8 @@ test "an id that isn't in the register could be anyone's" {
     == :unregistered_card("anna")
 
   overturned = Card { ..yellow("anna"), overturned: true }
-  expect first_evidence([reported(2, "Rovers", ["ana"], [overturned])]).doubt is none
+  expect first_evidence([reported(2, "Rovers", ["ana"], [overturned])]).doubt
+    == :unregistered_overturned_card("anna")
 }
 
 test "a report doesn't settle whether a scheduled game was finished" {
