@@ -98,6 +98,12 @@ test "a red card on a doubtful sheet still stands" {
   expect after([reported(2, "Rovers", each([], ["ana"]), cards)]) == :sit_out
 }
 
+test "a stray card beside a player's dismissal could be their third warning" {
+  warned = [2, 3].map(day => reported(day, "Rovers", ["ana"], [yellow("ana")]))
+  stray = reported(4, "Rovers", ["ana"], [yellow("anna"), red("ana", "denying a goal")])
+  expect after(warned + [stray, reported(5, "Rovers", ["bo"])]) == :check
+}
+
 test "a sheet with no lineup, or with a stray card, may not show all of a player's cards" {
   doubtful =
     each(reported(2, "Rovers", []), reported(2, "Rovers", ["ana"], [yellow("ana"), yellow("anna")]))

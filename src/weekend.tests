@@ -1,7 +1,7 @@
 import random
 import ./drawn { Drawn, pick, sound_season }
 import ./model { Outing, truth_of }
-import ./samples { game, january, player, red, reported, sample_rules }
+import ./samples { game, january, player, red, reported, sample_rules, yellow }
 import ./season { Card, Game }
 import ./spoiled { Mishap, messy_season, spoil }
 
@@ -64,6 +64,25 @@ test "an appearance isn't certain to be an offence if a missing report could hav
     reported(16, "Rovers", ["ana", "bo"]),
   ])
   expect summary(findings.appearances) == "2 ana check"
+}
+
+test "a third warning brings its ban, though the sheet has a card for an unregistered teammate" {
+  findings = findings_for([
+    reported(2, "Rovers", ["ana"], [yellow("ana")]),
+    reported(3, "Rovers", ["ana"], [yellow("ana")]),
+    reported(4, "Rovers", ["ana", "newcomer"], [yellow("ana"), yellow("newcomer")]),
+    reported(9, "Rovers", ["ana"]),
+    game(23, "Rovers", :scheduled),
+  ])
+  expect summary(findings.appearances) == "3 ana sit_out"
+  expect summary(findings.rulings) == "4 ana sit_out, 4 bo check"
+}
+
+test "a red card on the opponents' sheet brings its ban, though the team's own is missing" {
+  var away = reported(2, "United", ["bo"], [red("ana", "denying a goal")])
+  away.fixture.away = "Rovers"
+  expect summary(findings_for([away, reported(9, "Rovers", ["ana"])]).appearances)
+    == "1 ana sit_out"
 }
 
 test "appearing after a card that was overturned is no offence" {
