@@ -337,10 +337,7 @@ pub spec fn is_faithful(rules: Rules, season: Season, id: Str, entry: Entry) -> 
   }
 
   are_cards_shown = every side: Side {
-    if is_with(season, game, side, id) {
-      shows_all_cards(season, entry.game, side)
-        or is_sent_off(id, usable_sheet(season, entry.game, side))
-    }
+    if is_with(season, game, side, id) { shows_all_cards(season, entry.game, side) }
   }
 
   facts = entry.facts
@@ -348,18 +345,8 @@ pub spec fn is_faithful(rules: Rules, season: Season, id: Str, entry: Entry) -> 
     and facts.competition == game.competition
     and (facts.appeared == true) == (names(home, id) or names(away, id))
     and (facts.appeared == true or (facts.appeared == false) == is_absence_shown)
-    and match facts.booking {
-      some(booking) =>
-        are_cards_shown and comes_to(rules, shown_to(id, home) + shown_to(id, away), booking)
-      none => not are_cards_shown
-    }
-}
-
-spec fn is_sent_off(id: Str, sheet: Sheet?) -> Bool {
-  filed = sheet else return false
-  filed.cards.count(card => card.player == id and card.color is :yellow and not card.overturned)
-      >= 2
-    or any card in filed.cards { card.player == id and is_standing_red(card) }
+    and (facts.booking is not none) == are_cards_shown
+    and comes_to(rules, shown_to(id, home) + shown_to(id, away), facts.booking else Booking {})
 }
 
 spec fn is_standing_red(card: Card) -> Bool { card.color is :red and not card.overturned }

@@ -17,7 +17,7 @@ pub type Mishap =
   | listed_twice
 
 // Spoils one game. Returns the ids of the players whom NOTES.md doesn't protect from this: a guest
-// whose name or card was lost, and a player who lost a card from a sheet that shows them sent off.
+// whose name or card was lost.
 pub fn spoil(edit rng: Rng, edit drawn: Drawn, mishap: Mishap) -> List<Id> {
   if drawn.games.is_empty() { return [] }
   at = rng.below(drawn.games.size)
@@ -74,10 +74,7 @@ fn garble(edit rng: Rng, edit sheet: Sheet, mishap: Mishap, guests: [Id]) -> Lis
   }
 
   if mishap is :mistyped_on_card and not sheet.cards.is_empty() {
-    at = rng.below(sheet.cards.size)
-    id = replace(edit sheet.cards[at].player, "anna")
-    left = sheet.cards.filter(card => card.player == id and not card.overturned)
-    if left.size > 1 or left.any(card => card.color is :red) { return [id] }
+    sheet.cards[rng.below(sheet.cards.size)].player = "anna"
   }
 
   guests.filter(id => not sheet.names().has(id))
