@@ -4,7 +4,6 @@
 SPEC.md leaves these open. Each says what the program does until the owner decides.
 - **What do the servers send?** SPEC.md names no API, so README.md defines one. The league's server also keeps the register of players and their transfers.
 - **Does a missing report put the whole team in doubt?** Yes. It could hold a red card for anyone who was registered with either team, so they're all listed for checking until it arrives, or until they've sat out enough games to serve whatever it could hold. It isn't supposed to hold a guest from another team, so rules 3 and 4 don't cover a guest who's named only on a missing sheet.
-- **Is a doubtful sheet believed about a player whom it shows sent off?** Yes, so that the ban is enforced. If a card under a mistyped id on that sheet was theirs too, they could be cleared too soon. The sheet is listed among the reports to chase.
 - **Was it an offence to play under a ban that was later overturned?** No. An overturned card is treated as never shown, though it's still a sign that the player was there.
 - **Which ban does a game serve, if it could serve two?** One that's limited to the game's competition, since no other competition can serve that, and otherwise the oldest.
 - **Do warnings expire, and do bans carry over from last season?** Everything that the servers list is one season. Nothing expires in it, and nothing from before it is known.
@@ -30,7 +29,7 @@ SPEC.md leaves these open. Each says what the program does until the owner decid
 - A player who's in a lineup or was shown a card has appeared. That includes appearing as another team's guest, where cards count too. Their own team's game with the same kickoff then serves nothing.
 - A game isn't certain to serve a ban if the player had another at the same kickoff that they may have appeared in, or that might serve one too. So a walkover that's listed twice leads to checking, and doesn't count double.
 - A sheet doesn't show that anyone stayed out if its lineup is empty, or if it names an id that isn't in the register, even on an overturned card.
-- If a lineup is empty, or a card that stands is for an id that isn't in the register, the team's cards in that game count as unknown, except for a player whom the sheet shows sent off.
+- If a lineup is empty, or a card that stands is for an id that isn't in the register, the cards on the sheet count, but any of the team's players may have had more.
 - If one team has two games at the same kickoff, and a report is due for each, both reports count as missing for that team, since they may be one game listed twice. That's so even if only one has been filed.
 - A doubt about a sheet applies to that team's players and to any guest whom it names, even if the sheet counts as missing.
 - A fixture's or a player's id that a server lists twice stops the run, with exit code 3.

@@ -59,7 +59,7 @@ From the servers' answers to each player's games:
 - Every listed fixture up to the weekend is kept, and they're put in order of kickoff. A report that's due is either filed or missing, and never passed over.
 - A player belongs to the team of their latest registration on the day.
 - A player's history has every game of that team, and every other whose report names them, once each and in order.
-- A player is known to have stayed out just if the sheets that concern them are in, can be trusted, and don't name them. Their cards are known just if none of those sheets could be hiding one, except that a sheet is believed about a player whom it shows sent off.
+- A player is known to have stayed out just if the sheets that concern them are in, can be trusted, and don't name them. Their cards on file always count, unless the report is set aside as one of two at the same kickoff. They may have had more just if one of those sheets could be hiding a card.
 - A game qualifies only for a team's own players, and as its status and the rules say. A postponed or cancelled game never does, and nor does one that the team didn't come to.
 - Of a player's games with one kickoff, at most one counts as served, and none does if they may have appeared in another.
 
@@ -73,12 +73,12 @@ From cards to bans:
 
 From bans to the bulletin:
 - Each player of a weekend team gets exactly one ruling for each of its games, decided from all of their earlier games. Nobody else gets one. Once the season is fetched, only a red card whose offence isn't in the rules is refused.
-- A player who's declared clear isn't suspended, and one who's told to sit out is, whatever the games that are in doubt hold, as long as the rules list any offence in them. This leaves out the two cases at the top of NOTES.md: a guest on a missing sheet, and a stray card beside a dismissal.
+- A player who's declared clear isn't suspended, and one who's told to sit out is, whatever the games that are in doubt hold, as long as the rules list any offence in them. This leaves out a guest who's named only on a missing sheet, since nothing shows that the game was theirs.
 - A past appearance is found just if a ban on file covered it, and the same decision says whether that's certain. Every player with an unfinished ban on file is found too.
 - The lines for "must sit out", "check" and "clear" name just the players with that ruling, by team and game, and each set is printed with its own heading.
 
 The rest is only tested:
-- The stages together. Seasons are drawn at random, with transfers, guests and overturned cards, and compared with a plain model. Then reports are lost, garbled or listed twice, and any answer but "check" has to stay true, outside those same two cases.
+- The stages together. Seasons are drawn at random, with transfers, guests and overturned cards, and compared with a plain model. Then reports are lost, garbled or listed twice, and any answer but "check" has to stay true, except for such a guest.
 - That a player is listed for checking *only* if the answer could go either way, given what's known of each game. This is compared with trying every way to fill in the reports. Games with one kickoff are taken as unknown separately, which can list a player needlessly.
 - Which weekend is the coming one, and which of two bans with the same scope a game serves.
 - Turning lines into text, the reasons that are given, and the bulletin's other sections. The bulletins of drawn seasons are read back, and compared with the rulings and the past appearances.

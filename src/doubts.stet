@@ -39,11 +39,7 @@ pub fn Doubt.describe(self, team: Str) -> Text {
 pub data Evidence { sheet: Sheet? = none, doubt: Doubt? = none }
 
 pub fn Evidence.hides_appearances(self) -> Bool { @doubt?.hides_appearances() else false }
-
-// A doubtful sheet is taken at its word about a player whom it shows sent off.
-pub fn Evidence.hides_cards_of(self, id: Str) -> Bool {
-  (@doubt?.hides_cards() else false) and not (@sheet?.shows_sent_off(id) else false)
-}
+pub fn Evidence.hides_cards(self) -> Bool { @doubt?.hides_cards() else false }
 
 // Whether the team has another game at this one's kickoff, for which a report is due.
 pub spec fn is_double_booked(season: Season, at: Int, team: Str) -> Bool {

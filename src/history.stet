@@ -164,13 +164,13 @@ fn facts_about(rules: Rules, game: Game, sides: [Evidence; 2], matter: [Side], i
   // Even a card that was overturned shows that the player was there.
   appeared = sides.any(each => each.sheet?.has(id) else false)
   may_have_appeared = matter.any(side => sides[Int(side)].hides_appearances())
-  may_have_more_cards = matter.any(side => sides[Int(side)].hides_cards_of(id))
 
   Facts {
     competition: game.competition,
     qualifies: none,
     appeared: if appeared or not may_have_appeared { appeared } else { none },
-    booking: if may_have_more_cards { none } else { booking },
+    booking,
+    may_have_more_cards: matter.any(side => sides[Int(side)].hides_cards()),
   }
 }
 
@@ -184,7 +184,7 @@ fn cards_on(sheet: Sheet?, id: Str) -> List<Card> {
 fn standing_booking(rules: Rules, cards: [Card]) -> Booking {
   claim if cards.all(card => card.overturned) { succeeds and result == Booking {} }
   claim fails == any card in cards { is_standing_red(card) and not is_ruled(rules, card) }
-  claim if succeeds { comes_to(rules, cards, result) }
+  claim if succeeds { comes_to(rules, cards, result) and rules.could_give(result) }
 
   reds = cards.filter(card => card.color is :red and not card.overturned)
   offences = reds.map(card => card.offence else panic("a red card has an offence"))
@@ -197,6 +197,20 @@ pub proof fn overturned_card_is_ignored(rules: Rules, others: [Card], all: [Card
   require at < all.size, all[at].overturned, others == all.without(at)
   claim if standing_booking(rules, others) returns booking {
     standing_booking(rules, all) == booking
+  }
+}
+
+// Whatever cards a doubtful sheet leaves out, the verdict allows for what they'd all come to.
+pub proof fn hidden_cards_are_allowed_for(
+  rules: Rules,
+  shown: [Card],
+  hidden: [Card],
+  all: [Card],
+) {
+  require all == shown + hidden
+  claim if standing_booking(rules, shown) returns on_file
+      and standing_booking(rules, all) returns truth {
+    rules.could_give(truth) and rules.could_grow(on_file, truth)
   }
 }
 
@@ -345,8 +359,8 @@ pub spec fn is_faithful(rules: Rules, season: Season, id: Str, entry: Entry) -> 
     and facts.competition == game.competition
     and (facts.appeared == true) == (names(home, id) or names(away, id))
     and (facts.appeared == true or (facts.appeared == false) == is_absence_shown)
-    and (facts.booking is not none) == are_cards_shown
-    and comes_to(rules, shown_to(id, home) + shown_to(id, away), facts.booking else Booking {})
+    and facts.may_have_more_cards == not are_cards_shown
+    and comes_to(rules, shown_to(id, home) + shown_to(id, away), facts.booking)
 }
 
 spec fn is_standing_red(card: Card) -> Bool { card.color is :red and not card.overturned }

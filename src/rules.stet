@@ -171,6 +171,17 @@ pub spec fn Rules.could_give(self, booking: Booking) -> Bool {
     or (dismissal == @for_two_yellows() and not booking.is_warned)
 }
 
+// Whether more cards could turn one booking into the other. A dismissal can only get graver, and a
+// warning is only lost to a second yellow.
+pub fn Rules.could_grow(self, from: Booking, to: Booking) -> Bool {
+  (if from.dismissal is some(shown) { to.is_dismissed_for(shown.penalty) } else { true })
+    and (to.is_warned or not from.is_warned or to.is_dismissed_for(@two_yellows))
+}
+
+fn Booking.is_dismissed_for(self, at_least: Penalty) -> Bool {
+  @dismissal is some(given) and given.penalty.gravity() >= at_least.gravity()
+}
+
 // All that a report could say about one player's cards.
 pub fn Rules.possible_bookings(self) -> List<Booking> {
   claim every booking: Booking {

@@ -49,13 +49,6 @@ pub fn Sheet.has(self, id: Str) -> Bool {
   @lineup.any(name => name == id) or @cards.any(card => card.player == id)
 }
 
-pub fn Sheet.shows_sent_off(self, id: Str) -> Bool {
-  yellows =
-    @cards.count(card => card.player == id and card.color is :yellow and not card.overturned)
-  yellows >= 2
-    or @cards.any(card => card.player == id and card.color is :red and not card.overturned)
-}
-
 pub type Side = home | away
 
 pub fn Report.sheet(self, side: Side) -> read Sheet? {

@@ -13,6 +13,14 @@ pub fn Tally.bars(self, competition: Competition) -> Bool {
   }
 }
 
+// Whether this has the same warnings as the other, and no more to serve in any scope.
+pub fn Tally.is_within(self, other: Tally) -> Bool {
+  @warnings == other.warnings
+    and 0 <= @league <= other.league
+    and 0 <= @cup <= other.cup
+    and 0 <= @both <= other.both
+}
+
 pub fn Tally.after(self, rules: Rules, event: Event) -> Tally {
   var next = self
   if event.qualifies and not event.appeared { next.serve(event.competition) }

@@ -10,7 +10,13 @@ fn played(yellows: Size = 0, reds: [Text] = []) -> Facts {
 }
 
 fn missing(competition: Competition = :league) -> Facts {
-  Facts { competition, qualifies: true, appeared: none, booking: none }
+  Facts {
+    competition,
+    qualifies: true,
+    appeared: none,
+    booking: Booking {},
+    may_have_more_cards: true,
+  }
 }
 
 fn for_league(past: [Facts]) -> Verdict { decide(sample_rules(), past, :league) }
@@ -57,12 +63,32 @@ test "a whole season of missing reports is decided" {
   expect for_league(season + [played(yellows: 2)]) == :sit_out
 }
 
+test "a whole season of warnings on doubtful sheets is decided" {
+  season = List.filled_by(40, at => Facts {
+    ..played(yellows: 1),
+    competition: if at % 4 == 0 { :cup } else { :league },
+    may_have_more_cards: true,
+  })
+
+  expect for_league(season) == :sit_out
+}
+
+test "a ban that crosses competitions is in doubt if an unseen card could bring a longer that doesn't" {
+  var rules = sample_rules()
+  past = [Facts { ..played(reds: ["violent conduct"]), may_have_more_cards: true }]
+  expect decide(rules, past, :cup) == :sit_out
+
+  rules.red_cards["abuse"] = Penalty { games: 4, crosses: false }
+  expect decide(rules, past, :cup) == :check and decide(rules, past, :league) == :sit_out
+}
+
 // ## Against trying every way to fill in the reports
 
 type Kind = absent | postponed | clean | warned | sent_off | violent | not_yet_played | no_lineup
 type Few = Int where 1 <= it <= 3
 type Known = List<(Competition, Kind)> where it.size <= 10
-type Gaps = List<(Competition, u8)> where it.size <= 3
+type Gap = no_report | stray_card | stray_beside_yellow | stray_beside_red
+type Gaps = List<(Competition, Gap, u8)> where it.size <= 3
 
 fn facts_of(rules: Rules, competition: Competition, kind: Kind) -> Facts {
   present = Facts { ..absent(competition), appeared: true }
@@ -78,6 +104,17 @@ fn facts_of(rules: Rules, competition: Competition, kind: Kind) -> Facts {
   }
 }
 
+fn facts_in_doubt(rules: Rules, competition: Competition, gap: Gap) -> Facts {
+  shown: Kind = match gap {
+    :no_report => return missing(competition)
+    :stray_card => :clean
+    :stray_beside_yellow => :warned
+    :stray_beside_red => :violent
+  }
+
+  Facts { ..facts_of(rules, competition, shown), may_have_more_cards: true }
+}
+
 // Adds the answer for each way to fill in the games after `events`.
 fn try_all(rules: Rules, past: [Facts], events: [Event], next: Competition, edit seen: Set<Bool>) {
   facts = past.get(events.size) else {
@@ -85,17 +122,25 @@ fn try_all(rules: Rules, past: [Facts], events: [Event], next: Competition, edit
     return
   }
 
-  var stories: List<(Bool, Booking)> = [(false, Booking {})]
-  for yellows in 0..=2 {
-    stories.push((true, rules.judge(yellows, [])))
-    stories.push((true, rules.judge(yellows, ["violent conduct"])))
+  // The cards that are on file are among those that were shown.
+  reds: List<Text> = if facts.booking.dismissal?.offence == "violent conduct" {
+    ["violent conduct"]
+  } else {
+    []
+  }
+
+  var stories: List<(Bool, Booking)> = [(false, facts.booking), (true, facts.booking)]
+  if facts.may_have_more_cards {
+    for yellows in (if facts.booking.is_warned { 1 } else { 0 })..=2 {
+      stories.push_unique((true, rules.judge(yellows, reds)))
+      stories.push_unique((true, rules.judge(yellows, ["violent conduct"])))
+    }
   }
 
   for qualifies in [true, false] {
     for (appeared, booking) in stories {
       if (facts.qualifies else qualifies) != qualifies { continue }
       if (facts.appeared else appeared) != appeared { continue }
-      if (facts.booking else booking) != booking { continue }
       event = Event { competition: facts.competition, qualifies, appeared, booking }
       try_all(rules, past, events + [event], next, edit seen)
     }
@@ -120,8 +165,8 @@ test "a player is listed for checking exactly when the answer could go either wa
   }
 
   var past = known.map(((competition, kind)) => facts_of(rules, competition, kind))
-  for (competition, place) in gaps {
-    past.insert(Int(place) % (past.size + 1), missing(competition))
+  for (competition, gap, place) in gaps {
+    past.insert(Int(place) % (past.size + 1), facts_in_doubt(rules, competition, gap))
   }
 
   var seen = Set<Bool>()
