@@ -41,6 +41,22 @@ test "a game that's still to be played may or may not serve a ban" {
   expect summary(findings.rulings) == "1 ana sit_out, 1 bo clear, 2 ana check, 2 bo clear"
 }
 
+test "a ban keeps a player out of both games that are listed for one kickoff" {
+  last_game_left = [
+    reported(2, "Rovers", ["ana"], [red("ana", "violent conduct")]),
+    reported(3, "Rovers", ["bo"]),
+    reported(4, "Rovers", ["bo"]),
+  ]
+  fixture = game(23, "Rovers", :scheduled)
+  findings = findings_for(last_game_left + [fixture, Game { ..fixture, competition: :cup }])
+  expect summary(findings.rulings) == "3 ana sit_out, 3 bo clear, 4 ana sit_out, 4 bo clear"
+}
+
+test "a card doesn't make an offence of a game that kicked off at the same time" {
+  other_team = each("Athletic", "United")
+  expect findings_for([sent_off(2), reported(2, other_team, ["ana"])]).appearances.is_empty()
+}
+
 test "a league ban leaves a player free for the cup" {
   cup_tie = Game { ..game(23, "Rovers", :scheduled), competition: :cup }
   findings = findings_for([sent_off(2), cup_tie])
