@@ -1,6 +1,7 @@
 // A slow, plain version of the program, for a season whose reports are all in and can be trusted.
 // It's written from SPEC.md, README.md and NOTES.md, and must share no logic with the real one.
 import time { Date }
+import zone { LocalTime }
 import ./drawn { Drawn, drawn_weekend }
 import ./rules { Competition, Penalty, Rules }
 import ./season { Card, Game, Player, Registration, Sheet }
@@ -29,10 +30,17 @@ fn follow(drawn: Drawn, player: Player, edit truth: Truth) {
     ("{game.fixture.kickoff}", game.competition is :cup, Text(game.fixture.id))
   })
 
+  var kickoff: LocalTime? = none, at_kickoff = List<Debt>()
   for game in in_order {
+    if kickoff != game.fixture.kickoff {
+      kickoff = game.fixture.kickoff
+      at_kickoff = debts
+    }
+
     outing = Outing { game: game.fixture.id, player: player.id }
-    is_barred =
-      debts.any(debt => debt.left > 0 and (debt.only else game.competition) == game.competition)
+    is_barred = at_kickoff.any(
+      debt => debt.left > 0 and (debt.only else game.competition) == game.competition
+    )
     team = team_of(player, game.fixture.kickoff.date)
     is_member = team == game.fixture.home or team == game.fixture.away
     if is_member and is_on_this_weekend(game) { truth.is_barred[outing] = is_barred }

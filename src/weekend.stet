@@ -54,10 +54,10 @@ pub fn find(rules: Rules, season: Season, weekend: Weekend) -> Findings {
     }
   }
 
-  // A ruling is decided from all of the player's earlier games.
+  // A ruling is decided from just those of the player's games that kicked off earlier.
   claim if succeeds and histories(rules, season) returns by_player {
-    every ruling in result.rulings { is_founded(rules, by_player, ruling) }
-      and every ruling in result.appearances { is_founded(rules, by_player, ruling) }
+    every ruling in result.rulings { is_founded(rules, season, by_player, ruling) }
+      and every ruling in result.appearances { is_founded(rules, season, by_player, ruling) }
   }
 
   // An appearance is listed just if a ban on file covered it, and no unfinished ban is left out.
@@ -78,9 +78,9 @@ pub fn find(rules: Rules, season: Season, weekend: Weekend) -> Findings {
       }
     }
 
-    invariant every ruling in findings.rulings { is_founded(rules, by_player, ruling) }
+    invariant every ruling in findings.rulings { is_founded(rules, season, by_player, ruling) }
     invariant every ruling in findings.appearances {
-      is_founded(rules, by_player, ruling) and not _rest.has(ruling.standing.player)
+      is_founded(rules, season, by_player, ruling) and not _rest.has(ruling.standing.player)
     }
 
     invariant every each in findings.banned { not _rest.has(each.player) }
@@ -92,7 +92,7 @@ pub fn find(rules: Rules, season: Season, weekend: Weekend) -> Findings {
 
     final = standing(rules, player, history)
     findings.rulings.append(weekend_rulings(rules, season, weekend, player, history))
-    findings.appearances.append(appearances_under_ban(rules, final))
+    findings.appearances.append(appearances_under_ban(rules, season, final))
     if final.ledger.bans.any(ban => ban.games_left() > 0) { findings.banned.push(final) }
   }
 
@@ -110,7 +110,7 @@ fn weekend_rulings(
   history: [Entry],
 ) -> List<Ruling> {
   proved require is_history_of(rules, season, player, history)
-  claim every ruling in result { is_from(rules, player, history, ruling) }
+  claim every ruling in result { is_from(rules, season, player, history, ruling) }
   claim every id: Text {
     every game in 0..season.games.size {
       count_for(result, id, game)
@@ -138,25 +138,27 @@ fn weekend_rulings(
       }
     }
 
-    if is_weekend_game(season, weekend, entry) { rulings.push(rule_on(rules, player, history, at)) }
+    if is_weekend_game(season, weekend, entry) {
+      rulings.push(rule_on(rules, season, player, history, at))
+    }
   }
 
   rulings
 }
 
-fn appearances_under_ban(rules: Rules, final: Standing) -> List<Ruling> {
+fn appearances_under_ban(rules: Rules, season: Season, final: Standing) -> List<Ruling> {
   proved require looks_back(rules, final)
-  claim every ruling in result { is_from(rules, final.player, final.past, ruling) }
+  claim every ruling in result { is_from(rules, season, final.player, final.past, ruling) }
   claim lists_offences(rules, result, final.player, final.past)
 
   var rulings = List<Ruling>()
   for at, entry in final.past {
     invariant every ruling in rulings {
-      is_from(rules, final.player, final.past, ruling) and ruling.standing.past.size < at
+      is_from(rules, season, final.player, final.past, ruling) and ruling.standing.past.size < at
     }
 
     if entry.facts.appeared == true and final.ledger.was_barred_from(at) {
-      rulings.push(rule_on(rules, final.player, final.past, at))
+      rulings.push(rule_on(rules, season, final.player, final.past, at))
     }
   }
 
@@ -188,8 +190,8 @@ fn standing(rules: Rules, player: Str, past: [Entry]) -> Standing {
   }
 }
 
-fn rule_on(rules: Rules, player: Str, history: [Entry], at: Size) -> Ruling {
-  claim is_from(rules, player, history, result) and result.standing.past.size == at
+fn rule_on(rules: Rules, season: Season, player: Str, history: [Entry], at: Size) -> Ruling {
+  claim is_from(rules, season, player, history, result) and result.standing.past.size == at
 
   (past, entry) = (history[..at], history[at])
   verdict = decide(rules, past.map(each => each.facts), entry.facts.competition)
@@ -215,18 +217,38 @@ spec fn needs_ruling(season: Season, weekend: Weekend, id: Str, at: Int) -> Bool
     and (season.is_member(id, fixture, :home) or season.is_member(id, fixture, :away))
 }
 
-spec fn is_founded(rules: Rules, by_player: Map<Text, List<Entry>>, ruling: Ruling) -> Bool {
+spec fn is_founded(
+  rules: Rules,
+  season: Season,
+  by_player: Map<Text, List<Entry>>,
+  ruling: Ruling,
+) -> Bool {
   player = ruling.standing.player
-  by_player.get(player) is some(history) and is_from(rules, player, history, ruling)
+  by_player.get(player) is some(history) and is_from(rules, season, player, history, ruling)
 }
 
 // Whether the ruling is on one of these games, and was decided from all of those before it.
-spec fn is_from(rules: Rules, player: Str, history: [Entry], ruling: Ruling) -> Bool {
-  past = ruling.standing.past
+spec fn is_from(
+  rules: Rules,
+  season: Season,
+  player: Str,
+  history: [Entry],
+  ruling: Ruling,
+) -> Bool {
   ruling.standing.player == player
-    and history.get(past.size) == ruling.entry
-    and past == history[..past.size]
+    and history.has(ruling.entry)
+    and ruling.standing.past == earlier_games(season, history, ruling.entry)
     and is_decided(rules, ruling)
+}
+
+spec fn earlier_games(season: Season, history: [Entry], entry: Entry) -> [Entry] {
+  history.filter(other => kicks_off_before(season, other, entry))
+}
+
+spec fn kicks_off_before(season: Season, first: Entry, second: Entry) -> Bool {
+  season.games.get(first.game)?.fixture.kickoff is some(a)
+    and season.games.get(second.game)?.fixture.kickoff is some(b)
+    and (a.date, a.time) < (b.date, b.time)
 }
 
 spec fn is_decided(rules: Rules, ruling: Ruling) -> Bool {
