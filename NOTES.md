@@ -27,6 +27,7 @@ SPEC.md leaves these open. Each says what the program does until the owner decid
 - Warnings follow a player to a new team, as bans do. Only the games of the team that the player belongs to on the day can serve a ban.
 - Of two registrations with the same date, the one that's listed later wins.
 - A player who's in a lineup or was shown a card has appeared. That includes appearing as another team's guest, where cards count too. Their own team's game with the same kickoff then serves nothing.
+- Of two games with one kickoff, neither comes before the other. A card or an absence in one doesn't change whether the player could play in the other.
 - A game isn't certain to serve a ban if the player had another at the same kickoff that they may have appeared in, or that might serve one too. So a walkover that's listed twice leads to checking, and doesn't count double.
 - A sheet doesn't show that anyone stayed out if its lineup is empty, or if it names an id that isn't in the register, even on an overturned card.
 - If a lineup is empty, or a card that stands is for an id that isn't in the register, the cards on the sheet count, but any of the team's players may have had more.

@@ -123,17 +123,6 @@ pub fn Ledger.bars(self, competition: Competition) -> Bool {
   @bans.any(ban => ban.bars(competition))
 }
 
-// Whether a ban that covers this game was still unfinished when it kicked off.
-pub fn Ledger.was_barred_from(self, game: Size) -> Bool {
-  claim if game < @events.size { result == was_barred(@bans, game, @events[game].competition) }
-
-  @bans.any(ban => {
-    ban.shown_in < game
-      and covers(ban.scope, @events[game].competition)
-      and ban.served_by.count(served => served < game) < ban.games
-  })
-}
-
 // Adds the player's next game.
 fn Ledger.record(edit self, rules: Rules, event: Event) {
   proved require @warnings.league == warnings_in(@events, :league)

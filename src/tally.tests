@@ -16,16 +16,14 @@ fn booking_for(conduct: Conduct) -> Booking {
 
 test "a tally bars a player exactly when the ledger does" (steps: Steps) {
   rules = sample_rules()
-  var tally = Tally {}, events = List<Event>(), was_barred = List<Bool>()
+  var tally = Tally {}, events = List<Event>()
   for (competition, qualifies, conduct) in steps {
     appeared = conduct is not :absent
     event = Event { competition, qualifies, appeared, booking: booking_for(conduct) }
-    was_barred.push(tally.bars(competition))
     tally = tally.after(rules, event)
     events.push(event)
-  }
 
-  ledger = replay(rules, events)
-  for game, expected in was_barred { expect ledger.was_barred_from(game) == expected }
-  for competition in Competition.all { expect tally.bars(competition) == ledger.bars(competition) }
+    ledger = replay(rules, events)
+    for next in Competition.all { expect tally.bars(next) == ledger.bars(next) }
+  }
 }

@@ -1,7 +1,7 @@
 // Puts the questions that an organizer has about the coming weekend to each player's history.
 import time { Date }
 import ./history { Entry, has_unruled_card, histories, is_faithful, is_history_of, is_placed }
-import ./ledger { Ledger, replay, was_barred }
+import ./ledger { Ledger, replay }
 import ./rules { Competition, Rules }
 import ./season { Fixture, Season }
 import ./tally { Tally, tally_after }
@@ -63,7 +63,7 @@ pub fn find(rules: Rules, season: Season, weekend: Weekend) -> Findings {
   // An appearance is listed just if a ban on file covered it, and no unfinished ban is left out.
   claim if succeeds and histories(rules, season) returns by_player {
     every id, history in by_player {
-      lists_offences(rules, result.appearances, id, history)
+      lists_offences(rules, season, result.appearances, id, history)
         and lists_debt(rules, result.banned, id, history)
     }
   }
@@ -86,13 +86,13 @@ pub fn find(rules: Rules, season: Season, weekend: Weekend) -> Findings {
     invariant every each in findings.banned { not _rest.has(each.player) }
     invariant every id, games in by_player {
       _rest.has(id)
-        or (lists_offences(rules, findings.appearances, id, games)
+        or (lists_offences(rules, season, findings.appearances, id, games)
           and lists_debt(rules, findings.banned, id, games))
     }
 
-    final = standing(rules, player, history)
     findings.rulings.append(weekend_rulings(rules, season, weekend, player, history))
-    findings.appearances.append(appearances_under_ban(rules, season, final))
+    findings.appearances.append(appearances_under_ban(rules, season, player, history))
+    final = standing(rules, player, history)
     if final.ledger.bans.any(ban => ban.games_left() > 0) { findings.banned.push(final) }
   }
 
@@ -139,26 +139,28 @@ fn weekend_rulings(
     }
 
     if is_weekend_game(season, weekend, entry) {
-      rulings.push(rule_on(rules, season, player, history, at))
+      rulings.push(rule_on(rules, season, player, history, entry))
     }
   }
 
   rulings
 }
 
-fn appearances_under_ban(rules: Rules, season: Season, final: Standing) -> List<Ruling> {
-  proved require looks_back(rules, final)
-  claim every ruling in result { is_from(rules, season, final.player, final.past, ruling) }
-  claim lists_offences(rules, result, final.player, final.past)
+fn appearances_under_ban(
+  rules: Rules,
+  season: Season,
+  player: Str,
+  history: [Entry],
+) -> List<Ruling> {
+  claim every ruling in result { is_from(rules, season, player, history, ruling) }
+  claim lists_offences(rules, season, result, player, history)
 
   var rulings = List<Ruling>()
-  for at, entry in final.past {
-    invariant every ruling in rulings {
-      is_from(rules, season, final.player, final.past, ruling) and ruling.standing.past.size < at
-    }
-
-    if entry.facts.appeared == true and final.ledger.was_barred_from(at) {
-      rulings.push(rule_on(rules, season, final.player, final.past, at))
+  for entry in history {
+    if entry.facts.appeared != true { continue }
+    before = standing(rules, player, games_before(season, history, entry))
+    if before.ledger.bars(entry.facts.competition) {
+      rulings.push(rule_on(rules, season, player, history, entry))
     }
   }
 
@@ -177,7 +179,7 @@ pub fn Weekend.has(self, fixture: Fixture) -> Bool {
 }
 
 fn standing(rules: Rules, player: Str, past: [Entry]) -> Standing {
-  claim result.player == player and result.past == past and looks_back(rules, result)
+  claim result.player == player and result.past == past
   claim if tally_on_file(rules, past) is some(tally) {
     tally.summarizes(result.ledger)
       and every next: Competition { tally.bars(next) == result.ledger.bars(next) }
@@ -190,12 +192,21 @@ fn standing(rules: Rules, player: Str, past: [Entry]) -> Standing {
   }
 }
 
-fn rule_on(rules: Rules, season: Season, player: Str, history: [Entry], at: Size) -> Ruling {
-  claim is_from(rules, season, player, history, result) and result.standing.past.size == at
+fn rule_on(rules: Rules, season: Season, player: Str, history: [Entry], entry: Entry) -> Ruling {
+  proved require history.has(entry)
+  claim is_from(rules, season, player, history, result) and result.entry == entry
 
-  (past, entry) = (history[..at], history[at])
+  past = games_before(season, history, entry)
   verdict = decide(rules, past.map(each => each.facts), entry.facts.competition)
   Ruling { entry, standing: standing(rules, player, past), verdict }
+}
+
+// A game with the same kickoff isn't among these, wherever it comes in the history.
+fn games_before(season: Season, history: [Entry], entry: Entry) -> List<Entry> {
+  claim result == earlier_games(season, history, entry)
+
+  start = season.games[entry.game].fixture.start()
+  history.filter(other => season.games[other.game].fixture.start() < start)
 }
 
 fn Ruling.order(self, season: Season) -> (Int, Int, Text) {
@@ -264,28 +275,27 @@ spec fn tally_on_file(rules: Rules, past: [Entry]) -> Tally? {
   tally_after(rules, past.map(entry => entry.facts.on_file()))
 }
 
-spec fn looks_back(rules: Rules, final: Standing) -> Bool {
-  final.ledger.events.size == final.past.size and every at, entry in final.past {
-    final.ledger.events[at].competition == entry.facts.competition
-      and if tally_on_file(rules, final.past[..at]) is some(tally) {
-        was_barred(final.ledger.bans, at, entry.facts.competition)
-          == tally.bars(entry.facts.competition)
-      }
-  }
+spec fn lists_offences(
+  rules: Rules,
+  season: Season,
+  rulings: [Ruling],
+  id: Str,
+  history: [Entry],
+) -> Bool {
+  every entry in history { lists_offence(rules, season, rulings, id, history, entry) }
 }
 
-spec fn lists_offences(rules: Rules, rulings: [Ruling], id: Str, history: [Entry]) -> Bool {
-  every at in 0..history.size { lists_offence(rules, rulings, id, history, at) }
-}
-
-// Whether the player's game at this position is listed just if they appeared in it under a ban.
-spec fn lists_offence(rules: Rules, rulings: [Ruling], id: Str, history: [Entry], at: Int) -> Bool {
-  entry = history.get(at) else return false
-  tally = tally_on_file(rules, history[..at]) else return true
-  is_listed = any ruling in rulings {
-    ruling.standing.player == id and ruling.standing.past.size == at
-  }
-
+// Whether this game of the player's is listed just if they appeared in it under a ban.
+spec fn lists_offence(
+  rules: Rules,
+  season: Season,
+  rulings: [Ruling],
+  id: Str,
+  history: [Entry],
+  entry: Entry,
+) -> Bool {
+  tally = tally_on_file(rules, earlier_games(season, history, entry)) else return true
+  is_listed = any ruling in rulings { ruling.standing.player == id and ruling.entry == entry }
   is_listed == (entry.facts.appeared == true and tally.bars(entry.facts.competition))
 }
 
