@@ -168,6 +168,21 @@ test "a server that hangs isn't waited for once for each report" {
   })
 }
 
+test "a server that keeps asking for a wait isn't waited for once for each report" {
+  with_servers(() => {
+    Peers.publish(
+      "cup/fixtures",
+      list(List.filled_by(200, n => fixture("C{n}", "2027-02-06", "played"))),
+    )
+    busy = Behavior { path: "/reports", response: :status(503), headers: [("retry-after", "10")] }
+    set_peer_behavior("cup", busy)
+    start = Clock.now()
+    run = run_command("rules.json")
+    expect Clock.now() - start < 2m
+    expect run.exit_code == 0 and under("REPORTS TO CHASE", run).lines().size == 200
+  })
+}
+
 test "reports that are merely late don't stop the others from being fetched" {
   with_servers(() => {
     late = List.filled_by(40, n => fixture("late{n}", "2027-01-09", "played"))
