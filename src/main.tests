@@ -153,12 +153,14 @@ test "a report that can't be fetched or read doesn't clear anyone whom it could 
   })
 }
 
+fn publish_cup_ties(count: Size) {
+  ties = List.filled_by(count, n => fixture("C{n}", "2027-02-06", "played"))
+  Peers.publish("cup/fixtures", list(ties))
+}
+
 test "a server that hangs isn't waited for once for each report" {
   with_servers(() => {
-    Peers.publish(
-      "cup/fixtures",
-      list(List.filled_by(200, n => fixture("C{n}", "2027-02-06", "played"))),
-    )
+    publish_cup_ties(200)
     set_peer_behavior("cup", Behavior { path: "/reports", response: :stall })
     start = Clock.now()
     run = run_command("rules.json")
@@ -170,16 +172,62 @@ test "a server that hangs isn't waited for once for each report" {
 
 test "a server that keeps asking for a wait isn't waited for once for each report" {
   with_servers(() => {
-    Peers.publish(
-      "cup/fixtures",
-      list(List.filled_by(200, n => fixture("C{n}", "2027-02-06", "played"))),
-    )
+    publish_cup_ties(200)
     busy = Behavior { path: "/reports", response: :status(503), headers: [("retry-after", "10")] }
     set_peer_behavior("cup", busy)
     start = Clock.now()
     run = run_command("rules.json")
     expect Clock.now() - start < 2m
     expect run.exit_code == 0 and under("REPORTS TO CHASE", run).lines().size == 200
+  })
+}
+
+type Seconds = Int where 0 <= it <= 12
+type Refusal = stall | drop | garbled | broken | too_many | unavailable | gateway_timeout
+
+test "however slowly a server fails to give its reports, the bulletin isn't long in coming" (
+  refusal: Refusal,
+  delay: Seconds,
+  retry_after: Seconds,
+) {
+  response: scenarios.PeerResponse = match refusal {
+    :stall => :stall
+    :drop => :drop
+    :garbled => :ok
+    :broken => :status(500)
+    :too_many => :status(429)
+    :unavailable => :status(503)
+    :gateway_timeout => :status(504)
+  }
+
+  with_servers(() => {
+    publish_cup_ties(200)
+    set_peer_behavior("cup", Behavior {
+      path: "/reports",
+      response,
+      headers: [("retry-after", "{retry_after}")],
+      body: "<html>",
+      delay: Duration.from_seconds(delay),
+    })
+
+    start = Clock.now()
+    run = run_command("rules.json")
+    expect Clock.now() - start < 2m
+    expect run.exit_code == 0 and under("CLEAR TO PLAY", run) == ""
+  })
+}
+
+test "a server that's slow, but answers, is asked for every report" {
+  with_servers(() => {
+    publish_cup_ties(80)
+    if each(false, true) {
+      for n in 0..80 { Peers.publish("cup/reports/C{n}", ana_out) }
+    }
+
+    set_peer_behavior("cup", Behavior { path: "/reports", response: :slow(9s) })
+    since = checkpoint()
+    expect run_command("rules.json").exit_code == 0
+    expect since.outgoing_calls("GET /reports").size == 80 + 2  // The league has two.
   })
 }
 
