@@ -37,4 +37,4 @@ SPEC.md leaves these open. Each says what the program does until the owner decid
 - Players who aren't in the register aren't tracked. A team that plays this weekend with none registered is listed as not checked.
 - A past appearance is listed if a ban on file covered it, with a caveat if a missing report could change that. It isn't listed on the strength of a card that a missing report might hold.
 - A player who's listed for checking is shown all of their earlier games that are in doubt, though not all of them may matter.
-- A call is tried up to three times. When eight reports in one batch time out, the rest of that server's count as missing.
+- A call is tried up to three times. Once a server has gone 30 seconds without giving a report or saying that there's none, the rest of its reports count as missing.

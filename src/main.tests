@@ -202,11 +202,11 @@ test "however slowly a server fails to give its reports, the bulletin isn't long
 
   with_servers(() => {
     publish_cup_ties(200)
+    for n in 0..200 { Peers.publish("cup/reports/C{n}", "<html>") }
     set_peer_behavior("cup", Behavior {
       path: "/reports",
       response,
       headers: [("retry-after", "{retry_after}")],
-      body: "<html>",
       delay: Duration.from_seconds(delay),
     })
 

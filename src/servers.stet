@@ -7,6 +7,8 @@ import ./rules { Competition }
 import ./season { Filing, Fixture, Game, Player, Report }
 
 const max_calls_at_once = 8
+const patience = 30s
+const not_filed = "no report has been filed"
 const no_answer = "the server stopped answering"
 
 pub type Server { competition: Competition, api: web.Client }
@@ -71,17 +73,22 @@ pub fn Server.games(self, now: LocalTime, last_day: Date) -> List<Game> {
   })
 }
 
-// Stops asking once a whole batch has timed out, so that a server that has hung doesn't cost a wait
-// for every report of the season.
+// Stops asking once the server has done nothing but fail for a while, so that one that has hung, or
+// keeps asking for a wait, doesn't cost a wait for every report of the season.
 fn Server.reports(self, ids: [Text]) -> Map<Text, Filing> {
   claim every id: Text { result.has(id) == ids.has(id) }
   claim every _, filing in result { filing is not :not_due }
 
   var filings = Map.of(ids, id => (id, Filing.missing(no_answer)))
+  var last_answered = Clock.monotonic()
   for batch in ids.chunks(max_calls_at_once) {
     answers = tasks.map(batch, id => @report(id))
     for at, filing in answers { filings[batch[at]] = filing }
-    if answers.all(filing => filing == :missing(no_answer)) { break }
+    if answers.any(filing => filing is :filed(_) or filing == :missing(not_filed)) {
+      last_answered = Clock.monotonic()
+    } else if Clock.monotonic() - last_answered >= patience {
+      break
+    }
   }
 
   filings
@@ -93,7 +100,7 @@ fn Server.report(self, id: Str) -> Filing {
 
   report = @api.get_json<Report>("/reports/{id}") catch e {
     return :missing(match e.cause {
-      :missing => "no report has been filed"
+      :missing => not_filed
       :timed_out => no_answer
       else => "the report couldn't be read: {e.operator_message()}"
     })
