@@ -120,6 +120,26 @@ test "each sheet that's in doubt is listed with its reason" {
   ]
 }
 
+test "an appearance that's in doubt names the game to look into, though no report is missing" {
+  walkover = game(9, "Rovers", :away_no_show)
+  text = bulletin([
+    reported(2, "Rovers", ["ana"], [red("ana", "denying a goal")]),
+    walkover,
+    Game { ..walkover, competition: :cup },
+    reported(16, "Rovers", ["ana"]),
+  ])
+  expect under("APPEARED WHILE SUSPENDED", text).has(
+    "    may depend on league Rovers9 on 2027-01-09: it had the same kickoff as cup Rovers9 on 2027-01-09"
+  )
+}
+
+test "an outside team's sheet is chased if it leaves one of the league's players in doubt" {
+  as_guest = reported(2, "Select", ["ana", "stranger"], [yellow("stranger")])
+  expect under("REPORTS TO CHASE", bulletin([as_guest, reported(3, "Select", ["stranger"])])) == [
+    "  league Select2 on 2027-01-02, Select v Visitors: the sheet for Select has a card for stranger, who isn't in the register",
+  ]
+}
+
 test "a player who has left the league keeps an unfinished ban" {
   var players = rovers()
   players[0].registrations.push(Registration { from: january(5), team: none })
