@@ -1,5 +1,6 @@
 import random
 import ./drawn { Drawn, drawn_weekend }
+import ./history { histories }
 import ./samples { game, january, player, red, reported, sample_rules, yellow }
 import ./season { Card, Game, Player, Registration }
 import ./spoiled { messy_season }
@@ -239,5 +240,39 @@ test "each appearance is printed, with a caveat unless it was certainly under a 
     expect named_in(lines[at], drawn) == [ruling.standing.player]
     expect lines[at].contains(" {season.games[ruling.entry.game].fixture.id} on ")
     expect lines[at].contains("unless") == (ruling.verdict is not :sit_out)
+  }
+}
+
+test "an appearance with a caveat names a game that's in doubt" (seed: u64) {
+  var rng = random.new(seed)
+  drawn = messy_season(edit rng)
+  text = write(drawn.season(), drawn_weekend(), drawn.findings())
+  var is_owed = false
+  for line in under("APPEARED WHILE SUSPENDED", text) {
+    if not named_in(line, drawn).is_empty() {
+      expect not is_owed
+      is_owed = line.contains("unless")
+    }
+
+    if line.trim().starts_with("may depend on ") { is_owed = false }
+  }
+
+  expect not is_owed
+}
+
+test "each sheet that leaves a player's game in doubt is listed to be chased" (seed: u64) {
+  var rng = random.new(seed)
+  drawn = messy_season(edit rng)
+  season = drawn.season()
+  to_chase = under("REPORTS TO CHASE", write(season, drawn_weekend(), drawn.findings()))
+  for _, history in histories(drawn.rules, season) {
+    for entry in history {
+      (_, doubt) = entry.doubt else continue
+      if doubt is :shared_kickoff(_) { continue }
+      expect to_chase.any(line => {
+        line.starts_with("  {season.games[entry.game].label()}, ")
+          and line.contains(uncertainty(season, entry))
+      })
+    }
   }
 }
