@@ -35,6 +35,7 @@ SPEC.md leaves these open. Each says what the program does until the owner decid
 - A doubt about a sheet applies to that team's players and to any guest whom it names, even if the sheet counts as missing.
 - A fixture's or a player's id that a server lists twice stops the run, with exit code 3.
 - Players who aren't in the register aren't tracked. A team that plays this weekend with none registered is listed as not checked.
-- A past appearance is listed if a ban on file covered it, with a caveat if a missing report could change that. It isn't listed on the strength of a card that a missing report might hold.
+- A past appearance is listed if a ban on file covered it, with a caveat, and the games that are in doubt, if they could change that. It isn't listed on the strength of a card that a missing report might hold.
 - A player who's listed for checking is shown all of their earlier games that are in doubt, though not all of them may matter.
+- An outside team's sheet is listed among the reports to chase only if it names a registered player.
 - A call is tried up to three times. Once a server has gone 30 seconds without giving a report or saying that there's none, the rest of its reports count as missing.

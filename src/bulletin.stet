@@ -208,16 +208,17 @@ fn appearances(season: Season, findings: Findings) -> List<Line> {
   for ruling in findings.appearances {
     game = season.games[ruling.entry.game]
     who = "{name(season, ruling.standing.player)} for {game.fixture.team(ruling.entry.side)}"
-    caveat = if ruling.verdict is :sit_out {
-      ""
-    } else {
-      ", unless a report to chase shows otherwise"
-    }
-
+    is_certain = ruling.verdict is :sit_out
+    caveat = if is_certain { "" } else { ", unless a game in doubt shows otherwise" }
     lines.push(Line { depth: 0, text: "{who} in {game.label()}{caveat}" })
     for position in bans_in_force(ruling) {
       ban = ruling.standing.ledger.bans[position]
       lines.push(Line { depth: 1, text: "was {headline(season, ruling.standing, ban)}" })
+    }
+
+    if is_certain { continue }
+    for text in open_questions(season, ruling, has_ban: true) {
+      lines.push(Line { depth: 1, text })
     }
   }
 
@@ -263,13 +264,16 @@ fn overturned_cards(season: Season) -> List<Line> {
   lines
 }
 
+// An outside team's sheet matters only if it names one of the league's players.
 fn reports_to_chase(season: Season) -> List<Line> {
   var lines = List<Line>()
   for at, game in season.games {
     var problems = List<Text>()
     for side in Side.all {
       team = game.fixture.team(side)
-      if season.knows_team(team) and evidence(season, at, side).doubt is some(doubt) {
+      has_guest = game.sheet(side)?.names().any(id => season.players.has(id)) else false
+      if (season.knows_team(team) or has_guest)
+          and evidence(season, at, side).doubt is some(doubt) {
         problems.push_unique(doubt.describe(team))
       }
     }

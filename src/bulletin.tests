@@ -92,7 +92,7 @@ test "a missing report lists the team for checking, with any ban on file first" 
           may depend on league Rovers9 on 2027-01-09: it's late
 
     APPEARED WHILE SUSPENDED
-      CY (cy) for Rovers in league Rovers16 on 2027-01-16, unless a report to chase shows otherwise
+      CY (cy) for Rovers in league Rovers16 on 2027-01-16, unless a game in doubt shows otherwise
     """)
   expect text.contains("CHASE\n  league Rovers9 on 2027-01-09, Rovers v Visitors: it's late\n")
   expect not text.contains("CLEAR TO PLAY")
