@@ -82,7 +82,10 @@ pub fn Fixture.start(self) -> (Date, time.TimeOfDay) { (@kickoff.date, @kickoff.
 // A fixture that's still marked as scheduled after its kickoff may well have been played.
 pub fn Fixture.is_report_due(self, now: LocalTime) -> Bool {
   claim if @status is :played | :abandoned { result }
-  claim if @status is :scheduled and @kickoff.date < now.date { result }
+  claim if @status is :postponed | :cancelled | :home_no_show | :away_no_show { not result }
+  claim if @status is :scheduled {
+    result == (@kickoff.date < now.date or (@kickoff.date == now.date and @kickoff.time < now.time))
+  }
 
   @status is :played | :abandoned or (@status is :scheduled and @start() < (now.date, now.time))
 }

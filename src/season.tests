@@ -27,6 +27,13 @@ test "a report is due for a game that was played, or should have been" {
   expect not game(9, "Rovers", :scheduled).fixture.is_report_due(morning_of(3))
 }
 
+test "on the day of a scheduled game, its report is due once it has kicked off" {
+  (hour, is_due) = each((9, false), (11, true))
+  var now = morning_of(9)
+  now.time.hour = hour
+  expect game(9, "Rovers", :scheduled).fixture.is_report_due(now) == is_due
+}
+
 test "the rules say whether abandoned games and walkovers serve" {
   (abandoned_games_serve, walkovers_serve) = each((true, false), (false, true))
   rules = Rules { ..sample_rules(), abandoned_games_serve, walkovers_serve }
