@@ -4,6 +4,12 @@
 SPEC.md leaves these open. Each says what the program does until the owner decides.
 - **What do the servers send?** SPEC.md names no API, so README.md defines one. The league's server also keeps the register of players and their transfers.
 - **Does a missing report put the whole team in doubt?** Yes. It could hold a red card for anyone who was registered with either team, so they're all listed for checking until it arrives, or until they've sat out enough games to serve whatever it could hold. It isn't supposed to hold a guest from another team, so rules 3 and 4 don't cover a guest who's named only on a missing sheet.
+- **Should a player be clear while an earlier game is still to be played?** They are. A game that hasn't kicked off is supposed to bring no cards, so a run on Monday can't know of Wednesday's. The alternative is to list the whole team for checking.
+- **Should a report count if the team's other game at that kickoff has none?** It doesn't, since the two may be one game listed twice. So if a league fixture is left `scheduled` after a cup tie took its place, a player who was sent off in the tie is only listed for checking, with "no ban on file", until the fixture is marked postponed. Believing the report could ban someone in the wrong competition.
+- **Can a game that's postponed, cancelled or a walkover have cards?** No, and its report isn't fetched. If a server marks an abandoned game as `postponed` for a replay, its red cards are missed without warning.
+- **Is every kickoff a real time?** It's taken to be, and a date alone is read as midnight. Games with one kickoff are simultaneous, so if a tournament lists a day's games at one time, a red card in the first doesn't keep a player out of the second.
+- **What if the cup spells a team's name differently?** It's taken for an outside team. Cards on its sheets count, but its games serve no bans and its missing reports put nobody in doubt. The only warning is "not checked", on a weekend when it plays.
+- **Can a fixture be listed before its teams or its date are known?** Not with nulls. That stops the run with exit code 3, even if it's after the weekend. A placeholder such as "Winner of C1" works.
 - **Was it an offence to play under a ban that was later overturned?** No. An overturned card is treated as never shown, though it's still a sign that the player was there.
 - **Which ban does a game serve, if it could serve two?** One that's limited to the game's competition, since no other competition can serve that, and otherwise the oldest.
 - **Do warnings expire, and do bans carry over from last season?** Everything that the servers list is one season. Nothing expires in it, and nothing from before it is known.
@@ -18,9 +24,9 @@ SPEC.md leaves these open. Each says what the program does until the owner decid
 
 ## Other rules
 - The weekend is Saturday and Sunday. On those days it's the one that's under way. Fixtures after it are ignored.
-- `--today` means the start of that day. It doesn't hide reports that have been filed since.
+- `--today` means the start of that day. A later game that's marked `played` or `abandoned` still counts, with its report. One that's still `scheduled` is taken not to have kicked off, even if it has a report.
 - A fixture that's still `scheduled` after its kickoff is taken to have a missing report. If it has a report, the lineups and cards count, but it isn't certain to serve a ban until its status changes.
-- A game that hasn't kicked off may or may not serve a ban, and is supposed to bring no cards. So a player with one game left and two this weekend sits out the first, and is listed for checking for the second.
+- A game that hasn't kicked off may or may not serve a ban. So a player with one game left and two this weekend sits out the first, and is listed for checking for the second.
 - Two yellows in a game don't accumulate as warnings. One yellow before a straight red does.
 - A player is dismissed at most once in a game, and a warning reaches at most one threshold. The longest ban applies, and of equal ones, one that crosses competitions.
 - Cards in an abandoned game stand.

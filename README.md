@@ -56,10 +56,11 @@ A sheet is `{"lineup": [player ids], "cards": [cards]}`. A card is `{"player", "
 The proofs run from the servers' answers, once they've been read, to the lines of the bulletin. Each stage is proved by itself, about calls that finish, and the proofs about bans leave out counts that would overflow 64 bits.
 
 From the servers' answers to each player's games:
-- Every listed fixture up to the weekend is kept, and they're put in order of kickoff. A report that's due is either filed or missing, and never passed over.
+- Every listed fixture up to the weekend is kept, and they're put in order of kickoff. A report is due just if its game was played or abandoned, or is still scheduled after its kickoff. It's then either filed or missing, and never passed over.
 - A player belongs to the team of their latest registration on the day.
 - A player's history has every game of that team, and every other whose report names them, once each and in order.
-- A player is known to have stayed out just if the sheets that concern them are in, can be trusted, and don't name them. Their cards on file always count, unless the report is set aside as one of two at the same kickoff. They may have had more just if one of those sheets could be hiding a card.
+- A player is known to have stayed out just if the sheets that concern them are in, can be trusted, and don't name them.
+- A player's cards count even on a doubtful sheet, unless the team has two games at that kickoff. If the sheet could be hiding more cards, whatever they'd come to is allowed for.
 - A game qualifies only for a team's own players, and as its status and the rules say. A postponed or cancelled game never does, and nor does one that the team didn't come to.
 - Of a player's games with one kickoff, at most one counts as served, and none does if they may have appeared in another.
 
@@ -72,8 +73,8 @@ From cards to bans:
 - One game never serves two bans.
 
 From bans to the bulletin:
-- Each player of a weekend team gets exactly one ruling for each of its games, decided from all of their earlier games. Nobody else gets one. Once the season is fetched, only a red card whose offence isn't in the rules is refused.
-- A player who's declared clear isn't suspended, and one who's told to sit out is, whatever the games that are in doubt hold, as long as the rules list any offence in them. This leaves out a guest who's named only on a missing sheet, since nothing shows that the game was theirs.
+- Each player of a weekend team gets exactly one ruling for each of its games, decided from just those of their games that kicked off earlier. Nobody else gets one. Once the season is fetched, only a red card whose offence isn't in the rules is refused.
+- A player who's declared clear isn't suspended, and one who's told to sit out is, whatever the games that are in doubt hold, as long as the rules list any offence in them. This leaves out cards in a game that hasn't kicked off, and a guest who's named only on a missing sheet, since nothing shows that the game was theirs.
 - A past appearance is found just if a ban on file covered it, and the same decision says whether that's certain. Every player with an unfinished ban on file is found too.
 - The lines for "must sit out", "check" and "clear" name just the players with that ruling, by team and game, and each set is printed with its own heading.
 
@@ -82,6 +83,6 @@ The rest is only tested:
 - That a player is listed for checking *only* if the answer could go either way, given what's known of each game. This is compared with trying every way to fill in the reports. Games with one kickoff are taken as unknown separately, which can list a player needlessly.
 - Which weekend is the coming one, and which of two bans with the same scope a game serves.
 - Turning lines into text, the reasons that are given, and the bulletin's other sections. The bulletins of drawn seasons are read back, and compared with the rulings and the past appearances.
-- Reading the JSON, matching each report to its fixture, and main's passing of one stage's answer to the next. Drawn seasons are fetched from fake servers, and other fakes fail, hang and send damaged reports.
+- Reading the JSON, matching each report to its fixture, and main's passing of one stage's answer to the next. Drawn seasons are fetched from fake servers, and other fakes fail, hang, ask for waits and send damaged reports.
 
 test/large.py runs a league of 2,000 players and 2,000 games, which takes a few seconds.
