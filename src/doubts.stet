@@ -65,6 +65,10 @@ pub spec fn shows_all_cards(season: Season, at: Int, side: Side) -> Bool {
   game = season.games.get(at) else return false
   if game.filing is :not_due { return true }
   sheet = usable_sheet(season, at, side) else return false
+  has_all_cards(season, sheet)
+}
+
+spec fn has_all_cards(season: Season, sheet: Sheet) -> Bool {
   sheet.lineup.size > 0
     and every card in sheet.cards { card.overturned or season.players.has(card.player) }
 }
@@ -73,7 +77,12 @@ pub spec fn shows_all_cards(season: Season, at: Int, side: Side) -> Bool {
 pub spec fn shows_all_players(season: Season, at: Int, side: Side) -> Bool {
   if not shows_all_cards(season, at, side) { return false }
   sheet = usable_sheet(season, at, side) else return true
-  every id in sheet.lineup { season.players.has(id) }
+  has_all_players(season, sheet)
+}
+
+spec fn has_all_players(season: Season, sheet: Sheet) -> Bool {
+  sheet.lineup.size > 0
+    and every id in sheet.lineup { season.players.has(id) }
     and every card in sheet.cards { season.players.has(card.player) }
 }
 
@@ -106,6 +115,9 @@ pub fn evidence(season: Season, at: Size, side: Side) -> Evidence {
 }
 
 fn doubt_about(season: Season, game: Game, sheet: Sheet) -> Doubt? {
+  claim (result is some(doubt) and doubt.hides_cards()) == not has_all_cards(season, sheet)
+  claim (result is some(doubt) and doubt.hides_appearances()) == not has_all_players(season, sheet)
+
   if sheet.lineup.is_empty() { return :no_lineup }
   for card in sheet.cards {
     if not card.overturned and not season.players.has(card.player) {
