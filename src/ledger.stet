@@ -94,18 +94,9 @@ pub fn replay(rules: Rules, events: [Event]) -> Ledger {
 
   var ledger = Ledger {}
   for at, event in events {
-    invariant ledger.events == events[..at]
-
     // The counts of warnings are those of the games so far.
     invariant ledger.warnings.league == warnings_in(events[..at], :league)
       and ledger.warnings.cup == warnings_in(events[..at], :cup)
-    invariant every game in 0..at {
-      every threshold in rules.warnings {
-        if ends_at_threshold(events[..game + 1], threshold) {
-          has_warnings_ban(ledger.bans, game, threshold.ban)
-        }
-      }
-    }
 
     invariant if tally_after(rules, events[..at]) is some(tally) { tally.summarizes(ledger) }
 

@@ -118,6 +118,7 @@ fn lightest(rules: Rules, past: [Facts], unseen: [Booking]) -> Set<Tally> {
 
   var tallies = Set.of([Tally {}])
   for at, facts in past {
+    // However the games so far really went, one of these tallies owes no more than the player does.
     invariant holds_lower_bound(rules, past[..at], tallies)
 
     mildest = unseen.filter(booking => is_mildest(rules, facts.booking, booking))

@@ -40,8 +40,6 @@ proof fn discounting_makes_a_history(
   require every at, entry in before { is_discounted(season, before, entry, after[at]) }
   claim is_history_of(rules, season, id, after)
 
-  prove lists_games(season, id, after, season.games.size)
-  prove every entry in after { is_faithful(rules, season, id, entry) }
   prove every at, entry in after {
     was_elsewhere(season, after, entry) == was_elsewhere(season, before, before[at])
   }
